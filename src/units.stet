@@ -1,0 +1,53 @@
+// Reads and prints quantities that have an SI prefix, such as 4.7 nH and 868 MHz.
+
+// A frequency, a resistance or a part's value, in its base unit. The range is far wider than any
+// real circuit needs, and keeps products of a few of these from overflowing.
+pub type Quantity = F64 where 1e-18 <= it <= 1e18
+
+// Reads `number` times ten to the `power`. The power is applied before the number is rounded to a
+// float, so that 0.868 GHz and 868 MHz are equal, and a band's edge can't miss its measurement.
+pub fn parse_scaled(number: Str, power: i8) -> Quantity? {
+  lower = number.lower_ascii()
+  (digits, exponent_text) = lower.cut('e')
+  exponent = try i32.of(try (exponent_text else "0").to_int())
+  Quantity.of(try "{digits}e{Int(exponent) + power}".to_float())
+}
+
+// Splits text such as "4.7 nH" into its number and the unit after it. Either may be empty.
+pub fn split_unit(text: Str) -> (Str, Str) {
+  trimmed = text.trim()
+  last_digit = trimmed.bytes.find_last_where(byte => byte.is_digit()) else return ("", trimmed)
+  (trimmed[..last_digit + 1], trimmed[last_digit + 1..].trim())
+}
+
+// Returns the power of ten that a unit such as MHz stands for. Case is ignored, as it is in
+// Touchstone files.
+pub fn frequency_power(unit: Str) -> i8? {
+  match unit.lower_ascii() {
+    "hz" => 0
+    "khz" => 3
+    "mhz" => 6
+    "ghz" => 9
+    else => none
+  }
+}
+
+const prefixes: List<Text> = ["a", "f", "p", "n", "µ", "m", "", "k", "M", "G", "T", "P", "E"]
+const smallest_prefix_power = -18
+
+// Prints every digit of the quantity, so that what's printed is the value that was read.
+pub fn format(quantity: Quantity, unit: Str) -> Text {
+  (digits, exponent) = quantity.decimal_digits() else panic("a quantity is finite")
+  leading_power = exponent + "{digits}".size - 1
+  prefix_index = (leading_power - smallest_prefix_power) / 3
+  shift = exponent - (smallest_prefix_power + 3 * prefix_index)
+  "{shift_point(digits, shift)} {prefixes[prefix_index]}{unit}"
+}
+
+// Writes `digits` times ten to the `shift`. That product has to be at least 1.
+fn shift_point(digits: Int, shift: Int) -> Text {
+  text = "{digits}"
+  if shift >= 0 { return text + "0".repeat(shift) }
+  point = text.size + shift
+  "{text[..point]}.{text[point..]}"
+}

@@ -1,0 +1,34 @@
+expect parse_scaled("4.7", -9) == 4.7e-9
+expect parse_scaled("8.68E+2", 6) == 868e6
+
+expect parse_scaled(each("", "0", "-1", "1e", "e3", "1e3e3", "nan", "inf", "1e19", "1,5"), 0)
+  is none
+
+expect parse_scaled("1e9223372036854775807", 9) is none
+
+test "a frequency is the same in every unit" (kilohertz: u32) {
+  whole = Int(kilohertz) + 1
+  in_gigahertz = "{whole / 1_000_000}.{(whole % 1_000_000).zero_pad(6)}"
+  expect parse_scaled(in_gigahertz, 9) == F64(whole * 1000)
+}
+
+// 1.001 * 1e9 is not 1001e6 in floats.
+expect parse_scaled("1.001", 9) == parse_scaled("1001", 6)
+
+expect split_unit(" 4.7 nH ") == ("4.7", "nH")
+expect split_unit("1e3Hz") == ("1e3", "Hz")
+expect split_unit("µH") == ("", "µH")
+expect split_unit("12") == ("12", "")
+
+expect frequency_power(each("MHz", "MHZ", "mhz")) == 6
+expect frequency_power(each("", "M", "nH")) is none
+
+test "a quantity is printed with a prefix, and without rounding" {
+  expect format(4.7e-9, "H") == "4.7 nH"
+  expect format(0.5e-12, "F") == "500 fF"
+  expect format(1e-6, "H") == "1 µH"
+  expect format(50.0, "Ω") == "50 Ω"
+  expect format(868.312501e6, "Hz") == "868.312501 MHz"
+  expect format(1e-18, "F") == "1 aF"
+  expect format(1e18, "Hz") == "1 EHz"
+}
