@@ -1,0 +1,10 @@
+// An antenna's measured sweep.
+import ./complex { Complex }
+import ./units { Quantity }
+
+pub data Sample { hertz: Quantity, reflection: Complex }
+
+pub data Sweep {
+  reference_ohms: Quantity,  // The impedance at the chart's center.
+  samples: List<Sample>,
+}
