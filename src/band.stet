@@ -1,0 +1,43 @@
+// The range of frequencies to match.
+import ./sweep { Sample, Sweep }
+import ./units { Quantity }
+
+// The edges are in hertz.
+pub data Band { low: Quantity, high: Quantity } where low <= high
+
+pub Band is Shown {
+  fn text(self) -> Text { "{units.format(@low, "Hz")} - {units.format(@high, "Hz")}" }
+}
+
+pub Band is FromText {
+  misfit = "must be a low and a high frequency, such as 863-870MHz or 900MHz-1.1GHz"
+
+  fn read(text: Str) -> Band? {
+    (low_text, high_text) = text.cut('-')
+    (low_number, low_unit) = units.split_unit(low_text)
+    (high_number, high_unit) = units.split_unit(try high_text)
+    high_power = try units.frequency_power(high_unit)
+    low_power = if low_unit.is_empty() { high_power } else { try units.frequency_power(low_unit) }
+    low = try units.parse_scaled(low_number, low_power)
+    high = try units.parse_scaled(high_number, high_power)
+    if low <= high { Band { low, high } } else { none }
+  }
+}
+
+// Returns the samples that were measured in this band, edges included.
+pub fn Band.samples(self, measured: Sweep) -> List<Sample> {
+  measured.samples.filter(sample => @low <= sample.hertz <= @high)
+}
+
+// Returns the band from the lowest of these frequencies to the highest.
+pub fn spanning(samples: [Sample]) -> Band {
+  require not samples.is_empty()
+
+  var low = samples[0].hertz, high = samples[0].hertz
+  for sample in samples {
+    if sample.hertz < low { low = sample.hertz }
+    if sample.hertz > high { high = sample.hertz }
+  }
+
+  Band { low, high }
+}
