@@ -1,0 +1,97 @@
+// The result of one run, in the words that the report and the chart share.
+import ./band { Band, spanning }
+import ./matching { Verdict }
+import ./network { Element, Pair }
+import ./stock { Part }
+import ./sweep { Sample, Sweep }
+import ./units { Quantity }
+
+pub type Study {
+  pub readonly measured: Sweep,
+  pub readonly band: Band,
+  pub readonly in_band: List<Sample>,  // Never empty.
+  pub readonly verdict: Verdict,
+}
+
+// Returns none if nothing was measured in the band.
+pub fn Study.of(take measured: Sweep, band: Band, parts: [Part]) -> Study? {
+  in_band = band.samples(measured)
+  if in_band.is_empty() { return none }
+  verdict = matching.recommend(measured, band, parts)
+  Study { measured, band, in_band, verdict }
+}
+
+pub fn Study.pair(self) -> Pair? {
+  if @verdict is :fit(pair) { pair } else { none }
+}
+
+// The worst reflection in the band, and where it is.
+pub data Worst { reflection: F64, hertz: Quantity }
+
+pub fn Study.worst(self, pair: Pair?) -> Worst {
+  ohms = @measured.reference_ohms
+  sample = matching.worst_sample(pair, @in_band, ohms)
+  Worst { reflection: matching.mismatch(pair, sample, ohms), hertz: sample.hertz }
+}
+
+pub fn Worst.reflection_text(self) -> Text { @reflection.to_fixed(3) }
+
+pub fn Worst.swr_text(self) -> Text {
+  if @reflection >= 1.0 { return "∞" }
+  ((1.0 + @reflection) / (1.0 - @reflection)).to_fixed(2)
+}
+
+pub fn Worst.return_loss_text(self) -> Text {
+  if @reflection == 0.0 { return "∞ dB" }
+  "{(20.0 * (1.0 / @reflection).log10()).to_fixed(1)} dB"
+}
+
+pub Worst is Shown {
+  fn text(self) -> Text {
+    "worst reflection {@reflection_text()} at {units.format(@hertz, "Hz")}"
+      + " (SWR {@swr_text()}, return loss {@return_loss_text()})"
+  }
+}
+
+pub fn describe(element: Element) -> Text { "{element.part} in {element.placement.name}" }
+
+pub fn Study.band_text(self) -> Text {
+  "{@band}, {@in_band.size.with_noun("measurement", "measurements")}"
+}
+
+pub fn Study.advice(self) -> Text {
+  match @verdict {
+    :fit(Pair { first, second }) =>
+      "From the antenna, fit {describe(first)}, then {describe(second)}."
+    :nothing_helps =>
+      "No pair in stock lowers the worst reflection by more than {matching.min_improvement}."
+    :total_reflection =>
+      "No pair can help, since the antenna reflects all its power somewhere in the band."
+  }
+}
+
+// Returns the reasons to doubt the result.
+pub fn Study.warnings(self) -> List<Text> {
+  var found = List<Text>()
+  swept = spanning(@measured.samples)
+  if @band.low < swept.low or @band.high > swept.high {
+    found.push("The band reaches past the sweep, so only {spanning(@in_band)} was judged.")
+  }
+
+  // A magnitude of exactly 1 can round to just above it.
+  active = @measured.samples.count(sample => sample.reflection.magnitude() > 1.0 + 1e-12)
+  if active > 0 {
+    count = active.with_noun("measurement", "measurements")
+    found.push("The reflection is above 1 in {count}, so check the calibration.")
+  }
+
+  found
+}
+
+pub fn Study.report(self) -> Text {
+  var lines: List<Text> = ["Band:    {@band_text()}", "Bare:    {@worst(none)}"]
+  if @pair() is some(pair) { lines.push("Matched: {@worst(pair)}") }
+  lines.push(@advice())
+  for warning in @warnings() { lines.push("Warning: {warning}") }
+  lines.join("\n")
+}
