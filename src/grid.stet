@@ -12,20 +12,21 @@ pub data Line { family: Family, value: F64, end: F64, is_major: Bool }
 const outermost = 20.0
 
 // Earlier lines get the first claim on the room.
-const majors = [10.0, 5.0, 2.0, 1.0, 0.5, 0.2]
+const majors = [10.0, 5.0, 2.0, 1.0, 3.0, 0.5, 0.2]
 
 // The minor lines between two majors all end together, so that the grid thins out in even blocks.
 // Each of these is in hundredths, so that a value that two rows share is exactly equal.
 data Subdivision { from: Int, to: Int, step: Int }
 
 const subdivisions = [
-  Subdivision { from: 500, to: 1000, step: 100 },
-  Subdivision { from: 200, to: 500, step: 100 },
-  Subdivision { from: 200, to: 500, step: 20 },
-  Subdivision { from: 100, to: 200, step: 20 },
-  Subdivision { from: 100, to: 200, step: 10 },
+  Subdivision { from: 500, to: 1000, step: 250 },
+  Subdivision { from: 300, to: 500, step: 100 },
+  Subdivision { from: 300, to: 500, step: 50 },
+  Subdivision { from: 200, to: 300, step: 50 },
+  Subdivision { from: 200, to: 300, step: 25 },
+  Subdivision { from: 100, to: 200, step: 50 },
+  Subdivision { from: 100, to: 200, step: 25 },
   Subdivision { from: 50, to: 100, step: 10 },
-  Subdivision { from: 50, to: 100, step: 5 },
   Subdivision { from: 20, to: 50, step: 10 },
   Subdivision { from: 20, to: 50, step: 5 },
   Subdivision { from: 0, to: 20, step: 10 },

@@ -1,26 +1,28 @@
-// The command: it reads the two files, and reports the best pair on standard error.
+// The command: it reads the two files, writes the chart, and reports on standard error.
 import cli
 import io
 import system
 import ./band { Band, spanning }
+import ./chart
 import ./line_error { LineError }
 import ./stock
 import ./study { Study }
 import ./touchstone
 
-// Finds the two stocked parts that best match an antenna across a band.
+// Finds the two stocked parts that best match an antenna across a band, and draws a Smith chart.
 data Options {
   sweep: cli.File,  // the antenna's sweep, as a one-port Touchstone file
   stock: cli.File,  // the values in stock, such as 4.7nH, 10pF
   band: Band,       // the frequencies to match, such as 863-870MHz
+  out: cli.File?,   // where to save the SVG, in place of standard output
 }
 
 Options is cli.Cli {
-  sweep as "SWEEP", stock as "-s --stock FILE", band as "-b --band LOW-HIGH"
+  sweep as "SWEEP", stock as "-s --stock FILE", band as "-b --band LOW-HIGH", out as "-o --out FILE"
 }
 
 // Each case holds the message for the user.
-type Failure = bad_input(Text) | read_failed(Text)
+type Failure = bad_input(Text) | read_failed(Text) | write_failed(Text)
 
 // Analyzers write comments in all sorts of encodings, so a file needn't be valid UTF-8.
 fn load<T: Owned>(path: Path, name: Str, parse: fn(Str) -> T fails LineError) -> T {
@@ -31,6 +33,13 @@ fn load<T: Owned>(path: Path, name: Str, parse: fn(Str) -> T fails LineError) ->
   }
 }
 
+fn refuse_to_overwrite(out: Path, input: Path) {
+  is_input = io.is_same_file(out, input) catch e { fail Failure.write_failed("{e}") }
+  if is_input {
+    fail Failure.write_failed("--out names one of the input files")
+  }
+}
+
 fn run(options: Options) {
   measured = load(options.sweep.path(), options.sweep.text(), touchstone.parse)
   parts = load(options.stock.path(), options.stock.text(), stock.parse)
@@ -38,6 +47,16 @@ fn run(options: Options) {
   found = Study.of(measured, options.band, parts) else fail Failure.bad_input(
     "nothing was measured in the band {options.band}; the sweep spans {swept}"
   )
+
+  if options.out is some(out) {
+    refuse_to_overwrite(out.path(), options.sweep.path())
+    refuse_to_overwrite(out.path(), options.stock.path())
+  }
+
+  svg = chart.draw(found)
+  io.save_or_print(options.out?.path(), add => add(svg)) catch e {
+    fail Failure.write_failed("{e}")
+  }
 
   io.print_error(found.report())
 }
@@ -53,6 +72,7 @@ fn main() -> u8 {
     return match failure {
       :bad_input(message) => report_error(1, message)
       :read_failed(message) => report_error(2, message)
+      :write_failed(message) => report_error(3, message)
     }
   }
 

@@ -1,5 +1,5 @@
 // These tests run the real main on a simulated machine.
-import server/scenarios { CommandResult, run_command, write_file }
+import server/scenarios { CommandResult, read_file, run_command, write_file }
 
 // This antenna is 25 ohms at 100 MHz, with some reactance on either side.
 const whip =
@@ -87,5 +87,24 @@ test "a wrong command line is explained" with scenarios {
     expect result.exit_code == 2
     expect result.stderr.contains("must be a low and a high frequency")
     expect run_command("--help").stdout.contains("--band LOW-HIGH")
+  })
+}
+
+test "the chart is printed, or saved with --out" with scenarios {
+  with_tool(() => {
+    printed = run_command("whip -s drawer -b 99-101MHz")
+    expect printed.stdout.starts_with("<svg ") and printed.stdout.ends_with("</svg>\n")
+    expect run_command("whip -s drawer -b 99-101MHz -o chart.svg")
+      == CommandResult { stderr: printed.stderr }
+    expect read_file("chart.svg") == printed.stdout
+  })
+}
+
+test "the chart never replaces an input, and a failed save is reported" with scenarios {
+  with_tool(() => {
+    expect run_command("whip -s drawer -b 99-101MHz -o {each("whip", "./drawer")}")
+      == refusal(3, "--out names one of the input files")
+    expect read_file("whip") == whip and read_file("drawer") == drawer
+    expect run_command("whip -s drawer -b 99-101MHz -o nowhere/chart.svg").exit_code == 3
   })
 }

@@ -1,0 +1,23 @@
+// Puts the whole picture together.
+import markup
+import ./canvas { height, width }
+import ./grid_picture
+import ./study { Study }
+
+const style: Html = embed "style.html"
+
+// Returns the text of an SVG file.
+pub fn draw(found: Study) -> Text {
+  picture: Html = """
+    <svg xmlns="http://www.w3.org/2000/svg" width="{width}" height="{height}" viewBox="0 0 {width} {height}">
+    <title>Smith chart for {found.band.text()}</title>
+    <desc>{found.report()}</desc>
+    {style}
+    <rect class="paper" width="{width}" height="{height}"/>
+    {grid_picture.draw(found.measured.reference_ohms)}
+    </svg>
+
+    """
+
+  picture.xml()
+}
