@@ -3,11 +3,13 @@ import markup
 import ./canvas { height, width }
 import ./grid_picture
 import ./study { Study }
+import ./sweep_picture
 
 const style: Html = embed "style.html"
 
 // Returns the text of an SVG file.
 pub fn draw(found: Study) -> Text {
+  matched: Html = if found.pair() is some(pair) { sweep_picture.draw(found, pair) } else { "" }
   picture: Html = """
     <svg xmlns="http://www.w3.org/2000/svg" width="{width}" height="{height}" viewBox="0 0 {width} {height}">
     <title>Smith chart for {found.band.text()}</title>
@@ -15,6 +17,8 @@ pub fn draw(found: Study) -> Text {
     {style}
     <rect class="paper" width="{width}" height="{height}"/>
     {grid_picture.draw(found.measured.reference_ohms)}
+    {sweep_picture.draw(found, none)}
+    {matched}
     </svg>
 
     """

@@ -1,6 +1,5 @@
 // Finds the pair of stocked parts that best matches an antenna across a band.
 import ./band { Band }
-import ./complex { Complex }
 import ./network { Element, Pair }
 import ./stock { Part }
 import ./sweep { Sample, Sweep }
@@ -15,24 +14,13 @@ pub type Verdict =
   | nothing_helps
   | total_reflection  // Somewhere in the band, the antenna takes no power, so no parts could help.
 
-// The magnitude of a reflection. Dividing by zero gives NaN, which would drop out of a comparison
-// unnoticed, so here it counts as infinite.
-fn severity(reflection: Complex) -> F64 {
-  claim result >= 0.0
-
-  magnitude = reflection.magnitude()
-  if magnitude >= 0.0 { magnitude } else { F64.infinity() }
-}
-
-// Returns how much the radio sees reflected, with the pair fitted or with none.
+// Returns the magnitude of the reflection, with the pair fitted or with none. Dividing by zero
+// gives NaN, which would drop out of a comparison unnoticed, so here it counts as infinite.
 pub fn mismatch(pair: Pair?, sample: Sample, reference_ohms: Quantity) -> F64 {
   claim result >= 0.0
 
-  if pair is some(fitted) {
-    severity(fitted.reflection(sample, reference_ohms))
-  } else {
-    severity(sample.reflection)
-  }
+  magnitude = network.seen_reflection(pair, sample, reference_ohms).magnitude()
+  if magnitude >= 0.0 { magnitude } else { F64.infinity() }
 }
 
 pub fn worst_sample(pair: Pair?, samples: [Sample], reference_ohms: Quantity) -> Sample {

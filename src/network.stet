@@ -49,3 +49,8 @@ pub fn Pair.reflection(self, sample: Sample, reference_ohms: Quantity) -> Comple
     .through(@second, sample.hertz, reference_ohms)
     .reflection()
 }
+
+// Returns the reflection that the radio sees with the pair fitted, or with none.
+pub fn seen_reflection(pair: Pair?, sample: Sample, reference_ohms: Quantity) -> Complex {
+  if pair is some(fitted) { fitted.reflection(sample, reference_ohms) } else { sample.reflection }
+}

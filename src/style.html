@@ -8,4 +8,11 @@ path, polyline { fill: none; stroke-linecap: round; stroke-linejoin: round }
 .center { fill: #22303c }
 .ohms { font-size: 12px; fill: #66737f }
 .inside { stroke: #fff; stroke-width: 4; stroke-linejoin: round; paint-order: stroke }
+.bare { color: #d1462f }
+.matched { color: #1565c0 }
+.sweep { stroke: currentColor; stroke-width: 1.5; opacity: 0.7 }
+.band { stroke: currentColor; stroke-width: 4.5 }
+.low { fill: #fff; stroke: currentColor; stroke-width: 2 }
+.high { fill: currentColor; stroke: currentColor; stroke-width: 2 }
+.worst { fill: none; stroke: currentColor; stroke-width: 1; stroke-dasharray: 5 5; opacity: 0.7 }
 </style>

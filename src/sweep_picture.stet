@@ -1,0 +1,60 @@
+// Draws a sweep on the chart.
+import markup
+import ./canvas { pixels, x, xy, y }
+import ./complex { Complex }
+import ./network { Pair }
+import ./study { Study }
+import ./sweep { Sample }
+
+// Noise can put a measurement a little outside the rim. One beyond this would be drawn over the
+// labels, so it leaves a break in the trace.
+const max_drawn_reflection = 1.05
+
+fn is_drawn(point: Complex) -> Bool { point.magnitude() <= max_drawn_reflection }
+
+fn outline(points: [Complex]) -> Text {
+  var steps = List<Text>(), is_joined = false
+  for point in points {
+    if is_drawn(point) {
+      // The line to itself makes a point with no neighbors show as a dot.
+      if not is_joined { steps.push("M{xy(point)}") }
+      steps.push("L{xy(point)}")
+    }
+
+    is_joined = is_drawn(point)
+  }
+
+  steps.dedup()
+  steps.join(" ")
+}
+
+fn marker(class: Str, point: Complex) -> Html {
+  if not is_drawn(point) { return "" }
+  "<circle class='{class}' cx='{x(point)}' cy='{y(point)}' r='4.5'/>"
+}
+
+fn reflections(found: Study, pair: Pair?, samples: [Sample]) -> List<Complex> {
+  samples.map(sample => network.seen_reflection(pair, sample, found.measured.reference_ohms))
+}
+
+// Draws the sweep that the radio sees with this pair fitted, or with none.
+pub fn draw(found: Study, pair: Pair?) -> Html {
+  in_band = reflections(found, pair, found.in_band)
+  worst = found.worst(pair).reflection
+  center = complex.imaginary(0.0)
+  worst_circle: Html = if worst < 1.0 {
+    "<circle class='worst' cx='{x(center)}' cy='{y(center)}' r='{pixels(canvas.radius * worst)}'/>"
+  } else {
+    ""
+  }
+
+  """
+    <g class="{if pair is none { "bare" } else { "matched" }}">
+    {worst_circle}
+    <path class="sweep" d="{outline(reflections(found, pair, found.measured.samples))}"/>
+    <path class="band" d="{outline(in_band)}"/>
+    {marker("low", in_band[0])}
+    {marker("high", in_band[in_band.size - 1])}
+    </g>
+    """
+}

@@ -1,0 +1,31 @@
+import ./band { Band }
+import ./stock
+import ./touchstone
+
+fn real(re: F64) -> Complex { Complex { re, im: 0.0 } }
+
+test "a point far off the chart breaks the trace" {
+  stray = real(each(3.0, F64.infinity(), F64.nan()))
+  expect outline([real(0.0), real(0.5), stray, real(1.01)])
+    == "M465.00,460.00 L465.00,460.00 L665.00,460.00 M869.00,460.00 L869.00,460.00"
+  expect marker("low", stray).text() == ""
+}
+
+expect outline([real(0.0), real(1e-9), real(2e-9)]) == "M465.00,460.00 L465.00,460.00"
+
+test "the whole sweep is drawn before and after, with the band picked out" {
+  measured = touchstone.parse("# MHz RI\n90 0 0.5\n100 -0.25 0\n101 -0.25 0.01\n110 0 -0.5")
+  band = Band { low: 100e6, high: 101e6 }
+  found = Study.of(measured, band, stock.parse("39nH, 27pF")) else panic("the band has samples")
+
+  bare = draw(found, none)
+  expect bare.text().contains(
+    `"sweep" d="M465.00,260.00 L465.00,260.00 L365.00,460.00 L365.00,456.00 L465.00,660.00"`
+  )
+  expect bare.text().contains(`"band" d="M365.00,460.00 L365.00,460.00 L365.00,456.00"`)
+  expect bare.text().contains("'low' cx='365.00' cy='460.00'")
+  expect bare.text().contains("r='100.08'")
+
+  // At 100 MHz, 30 ohms with 39 nH in series and then 27 pF in parallel is 50.0 - j1.6 ohms.
+  expect draw(found, found.pair()).text().contains(`"band" d="M464.96,466.33 `)
+}
