@@ -1,5 +1,6 @@
 // Puts the whole picture together.
 import markup
+import ./arc_picture
 import ./canvas { height, width }
 import ./grid_picture
 import ./study { Study }
@@ -9,7 +10,12 @@ const style: Html = embed "style.html"
 
 // Returns the text of an SVG file.
 pub fn draw(found: Study) -> Text {
-  matched: Html = if found.pair() is some(pair) { sweep_picture.draw(found, pair) } else { "" }
+  matched: Html = if found.pair() is some(pair) {
+    "{sweep_picture.draw(found, pair)}\n{arc_picture.draw(found, pair)}"
+  } else {
+    ""
+  }
+
   picture: Html = """
     <svg xmlns="http://www.w3.org/2000/svg" width="{width}" height="{height}" viewBox="0 0 {width} {height}">
     <title>Smith chart for {found.band.text()}</title>

@@ -54,3 +54,39 @@ pub fn Pair.reflection(self, sample: Sample, reference_ohms: Quantity) -> Comple
 pub fn seen_reflection(pair: Pair?, sample: Sample, reference_ohms: Quantity) -> Complex {
   if pair is some(fitted) { fitted.reflection(sample, reference_ohms) } else { sample.reflection }
 }
+
+// Returns the paths that the two parts move a sample along, each as `steps` equal steps. The
+// antenna has to take some power at this frequency.
+pub fn Pair.arcs(
+  self,
+  sample: Sample,
+  reference_ohms: Quantity,
+  steps: Size,
+) -> (List<Complex>, List<Complex>) {
+  require steps > 0, sample.reflection.magnitude() < 1.0
+
+  antenna = antenna_terminal(sample)
+  between = antenna.through(@first, sample.hertz, reference_ohms)
+  (
+    antenna.arc(@first.placement, @first.immittance(sample.hertz, reference_ohms), steps),
+    between.arc(@second.placement, @second.immittance(sample.hertz, reference_ohms), steps),
+  )
+}
+
+// A series part follows a circle of constant resistance. A parallel one does the same to the
+// admittance, whose chart is the impedance's turned half way around.
+fn Terminal.arc(self, placement: Placement, added: F64, steps: Size) -> List<Complex> {
+  (start, orientation) = match placement {
+    :series => (@voltage / @current, 1.0)
+    :parallel => (@current / @voltage, -1.0)
+  }
+
+  // Equal steps of reactance would bunch up at one side of the circle, but those of its arctangent
+  // are evenly spaced.
+  scale = 1.0 + start.re
+  (from, to) = ((start.im / scale).atan(), ((start.im + added) / scale).atan())
+  List.filled_by(steps + 1, step => {
+    angle = from + (to - from) * F64(step) / F64(steps)
+    complex.reflection_of(Complex { re: start.re, im: scale * angle.tan() }) * orientation
+  })
+}

@@ -25,6 +25,13 @@ pub fn Study.pair(self) -> Pair? {
   if @verdict is :fit(pair) { pair } else { none }
 }
 
+// Returns the sample nearest the middle of the band's measurements, where the arcs are drawn.
+pub fn Study.middle_sample(self) -> Sample {
+  judged = spanning(@in_band)
+  middle = (judged.low + judged.high) / 2.0
+  @in_band.min_by(sample => (sample.hertz - middle).abs()) else panic("the band has samples")
+}
+
 // The worst reflection in the band, and where it is.
 pub data Worst { reflection: F64, hertz: Quantity }
 

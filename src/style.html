@@ -15,4 +15,9 @@ path, polyline { fill: none; stroke-linecap: round; stroke-linejoin: round }
 .low { fill: #fff; stroke: currentColor; stroke-width: 2 }
 .high { fill: currentColor; stroke: currentColor; stroke-width: 2 }
 .worst { fill: none; stroke: currentColor; stroke-width: 1; stroke-dasharray: 5 5; opacity: 0.7 }
+.part1 { color: #1b8a5a }
+.part2 { color: #8e44ad }
+.arc { stroke: currentColor; stroke-width: 2.5; stroke-linecap: butt }
+.arrow, .badge { fill: currentColor }
+.number { font-size: 13px; font-weight: bold; fill: #fff; text-anchor: middle }
 </style>

@@ -1,0 +1,25 @@
+import ./band { Band }
+import ./stock
+import ./touchstone
+
+// At 100 MHz, 30 ohms with 39 nH in series is 30 + j24.5 ohms, and with 27 pF in parallel after
+// that it's 50.0 - j1.6 ohms.
+test "the arcs lead from the band's middle measurement to its match" {
+  measured =
+    touchstone.parse("# MHz RI\n97 -0.25 -0.02\n100 -0.25 0\n101 -0.25 0.01\n102 -0.25 0.02")
+  band = Band { low: 97e6, high: 102e6 }
+  found = Study.of(measured, band, stock.parse("39nH, 27pF")) else panic("the band has samples")
+  picture = draw(found, found.pair() else panic("a pair helps"))
+  arcs = picture.text().lines().filter(line => line.starts_with("<polyline"))
+  expect arcs.size == 2
+  expect arcs[0].contains(`points="365.00,460.00 `) and arcs[0].ends_with(` 407.89,319.98"/>`)
+  expect arcs[1].contains(`points="407.89,319.98 `) and arcs[1].ends_with(` 464.96,466.33"/>`)
+  expect picture.text().contains("'arrow' points='464.96,466.33 ")
+}
+
+test "a part that moves nothing has a badge, and no arrow" {
+  still = List.filled(steps + 1, Complex { re: 0.5, im: 0.0 })
+  picture = draw_arc(1, still, still)
+  expect picture.text().contains(`class="badge" cx="665.00" cy="479.00"`)
+  expect not picture.text().contains("arrow")
+}
