@@ -3,6 +3,7 @@ import markup
 import ./arc_picture
 import ./canvas { height, width }
 import ./grid_picture
+import ./panel
 import ./study { Study }
 import ./sweep_picture
 
@@ -25,6 +26,7 @@ pub fn draw(found: Study) -> Text {
     {grid_picture.draw(found.measured.reference_ohms)}
     {sweep_picture.draw(found, none)}
     {matched}
+    {panel.draw(found)}
     </svg>
 
     """

@@ -20,4 +20,15 @@ path, polyline { fill: none; stroke-linecap: round; stroke-linejoin: round }
 .arc { stroke: currentColor; stroke-width: 2.5; stroke-linecap: butt }
 .arrow, .badge { fill: currentColor }
 .number { font-size: 13px; font-weight: bold; fill: #fff; text-anchor: middle }
+.neutral { color: #55636f }
+.title { font-size: 26px; font-weight: bold }
+.strong { font-weight: bold }
+.quiet { fill: #55636f }
+.warning { fill: #9a5b00 }
+.cell { fill: currentColor; text-anchor: end }
+.wire, .port { fill: none; stroke: #22303c; stroke-width: 1.5 }
+.joint { fill: #22303c }
+.symbol { stroke: currentColor; stroke-width: 2.5 }
+.value { font-weight: bold; fill: currentColor; text-anchor: middle }
+.caption { font-size: 13px; fill: #55636f; text-anchor: middle }
 </style>

@@ -1,0 +1,47 @@
+import xml
+import ./band { Band }
+import ./stock
+import ./touchstone
+
+fn chart_of(measurements: Str) -> Text {
+  measured = touchstone.parse("# MHz RI\n{measurements}")
+  band = Band { low: 100e6, high: 101e6 }
+  draw(Study.of(measured, band, stock.parse("39nH, 27pF")) else panic("the band has samples"))
+}
+
+test "a match shows both sweeps, both arcs, the circuit and the figures" {
+  svg = chart_of("100 -0.25 0\n101 -0.25 0")
+  expect svg.count("<polyline") == 2
+  expect svg.contains(
+    each(
+      `<g class="bare">`,
+      `<g class="matched">`,
+      ">39 nH<",
+      `bare" x="215" y="15">0.250<`,
+      `matched" x="320" y="15">0.020<`,
+      ">Arcs at 100 MHz<",
+    )
+  )
+}
+
+test "with no pair to offer, only the bare sweep is shown, and the reason" {
+  svg = chart_of(each("100 0 0\n101 0 0", "100 1 0\n101 0 0"))
+  expect svg.contains(`<g class="bare">`) and svg.contains(">No pair ")
+  expect not svg.contains(each("<polyline", `<g class="matched">`, "nH", "Matched"))
+}
+
+expect chart_of("100 0 0").contains("<text class='warning' y='15'>The band reaches past")
+
+test "any sweep gives well-formed XML, with finite numbers" (
+  first: (i8, i8),
+  others: [(u8, F64, F64)],
+) {
+  var measurements = "100 {F64(first.0) / 100.0} {F64(first.1) / 100.0}"
+  for (megahertz, re, im) in others {
+    if re.hypot(im) < 1e18 { measurements.add("\n{Int(megahertz) + 1} {re} {im}") }
+  }
+
+  svg = chart_of(measurements)
+  _ = xml.read_all(svg, xml.Limits {})
+  expect not svg.lower_ascii().contains("nan") and not svg.lower_ascii().contains("inf")
+}

@@ -1,0 +1,91 @@
+// Draws the column beside the chart: the advice, the circuit, the figures and the key.
+import markup
+import unicode/wrapping
+import ./arc_picture { badge }
+import ./schematic
+import ./study { Study, Worst }
+import ./units
+
+const left = 955
+const top = 50
+const line_height = 21
+const section_gap = 22
+
+// The viewer picks the font, so this leaves room for a wide one.
+const line_characters = 42.0
+
+// Stacks blocks from the top down. Each is drawn with its own top left corner at 0,0.
+type Column { blocks: List<Html> = [], bottom: Int = top }
+
+fn Column.add(edit self, height: Int, block: Html) {
+  @blocks.push("<g transform='translate({left},{@bottom})'>{block}</g>\n")
+  @bottom += height
+}
+
+fn Column.add_gap(edit self) { @bottom += section_gap }
+
+fn Column.add_paragraph(edit self, class: Str, text: Str) {
+  for line in wrapping.at_spaces(text, line_characters, word => F64(word.char_count())) {
+    @add(line_height, "<text class='{class}' y='15'>{line}</text>")
+  }
+}
+
+fn Column.add_row(edit self, class: Str, label: Str, bare: Str, matched: Str?) {
+  @add(line_height + 5, """
+    <text class="{class}" y="15">{label}</text>
+    <text class="{class} cell bare" x="215" y="15">{bare}</text>
+    <text class="{class} cell matched" x="320" y="15">{matched else ""}</text>
+    """)
+}
+
+fn Column.add_figures(edit self, bare: Worst, matched: Worst?) {
+  @add_row("strong", "Worst in band", "Bare", if matched is none { "" } else { "Matched" })
+  @add(6, "<path class='major' d='M0,-2 h320'/>")
+  @add_row("plain", "Reflection", bare.reflection_text(), matched?.reflection_text())
+  @add_row("plain", "SWR", bare.swr_text(), matched?.swr_text())
+  @add_row("plain", "Return loss", bare.return_loss_text(), matched?.return_loss_text())
+}
+
+fn Column.add_key_entry(edit self, class: Str, swatch: Html, meaning: Str) {
+  @add(line_height + 5, "<g class='{class}'>{swatch}</g><text x='56' y='15'>{meaning}</text>")
+}
+
+fn Column.add_key(edit self, found: Study) {
+  sweep: Html = "<path class='sweep' d='M0,10 h44'/>"
+  @add_key_entry("bare", sweep, "Bare sweep")
+  if found.pair() is not none { @add_key_entry("matched", sweep, "Matched sweep") }
+
+  band: Html = """
+    <path class="band" d="M5,10 h34"/>
+    <circle class="low" cx="5" cy="10" r="4.5"/><circle class="high" cx="39" cy="10" r="4.5"/>
+    """
+  @add_key_entry("neutral", band, "The band, from low to high")
+  @add_key_entry("neutral", "<path class='worst' d='M0,10 h44'/>", "Worst reflection in the band")
+
+  if found.pair() is not none {
+    badges: Html = """
+      <g class="part1">{badge(1, "10", "10")}</g><g class="part2">{badge(2, "34", "10")}</g>
+      """
+    @add_key_entry("neutral", badges, "Arcs at {units.format(found.middle_sample().hertz, "Hz")}")
+  }
+}
+
+pub fn draw(found: Study) -> List<Html> {
+  var column = Column {}
+  column.add(36, "<text class='title' y='22'>Antenna match</text>")
+  column.add_paragraph("quiet", found.band_text())
+  column.add_paragraph(
+    "quiet",
+    "The grid is in ohms, centered on {units.format(found.measured.reference_ohms, "Ω")}.",
+  )
+  column.add_gap()
+  column.add_paragraph("strong", found.advice())
+  column.add_gap()
+  if found.pair() is some(pair) { column.add(schematic.height, schematic.draw(pair)) }
+  column.add_figures(found.worst(none), found.pair().map(pair => found.worst(pair)))
+  column.add_gap()
+  column.add_key(found)
+  column.add_gap()
+  for warning in found.warnings() { column.add_paragraph("warning", warning) }
+  take column.blocks
+}
