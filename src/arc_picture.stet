@@ -27,17 +27,18 @@ fn arrowhead(points: [Complex]) -> Html {
   "<polygon class='arrow' points='{xy(tip)} {xy(tip + back + across)} {xy(tip + back - across)}'/>"
 }
 
-// Returns a place beside the middle of an arc, on the side that's farther from the other arc.
-fn badge_place(points: [Complex], other: [Complex]) -> Complex {
+// Returns the places on either side of an arc's middle.
+fn sides(points: [Complex]) -> [Complex; 2] {
   middle = points[steps / 2]
   along = heading(middle, points[steps / 2 + 1]) else complex.one / canvas.radius
   aside = along * complex.imaginary(badge_offset_pixels)
-  away = middle - other[steps / 2]
-  if (away + aside).magnitude() > (away - aside).magnitude() {
-    middle + aside
-  } else {
-    middle - aside
-  }
+  [middle + aside, middle - aside]
+}
+
+// The badges go as far apart as they can, since the second arc may run back along the first.
+fn badge_places(first: [Complex], second: [Complex]) -> (Complex, Complex) {
+  choices = sides(first).flat_map(place => sides(second).map(other => (place, other)))
+  choices.max_by(((place, other)) => (place - other).magnitude()) else panic("there are four")
 }
 
 // The numbered disc that ties a part's arc to its symbol in the circuit.
@@ -48,18 +49,18 @@ pub fn badge(number: Int, center_x: Str, center_y: Str) -> Html {
     """
 }
 
-fn draw_arc(number: Int, points: [Complex], other: [Complex]) -> Html {
-  place = badge_place(points, other)
+fn draw_arc(number: Int, points: [Complex], badge_place: Complex) -> Html {
   """
     <g class="part{number}">
     <polyline class="arc" points="{points.map(xy).join(" ")}"/>
     {arrowhead(points)}
-    {badge(number, x(place), y(place))}
+    {badge(number, x(badge_place), y(badge_place))}
     </g>
     """
 }
 
 pub fn draw(found: Study, pair: Pair) -> Html {
   (first, second) = pair.arcs(found.middle_sample(), found.measured.reference_ohms, steps)
-  "{draw_arc(1, first, second)}\n{draw_arc(2, second, first)}"
+  (first_badge, second_badge) = badge_places(first, second)
+  "{draw_arc(1, first, first_badge)}\n{draw_arc(2, second, second_badge)}"
 }

@@ -19,7 +19,13 @@ test "the arcs lead from the band's middle measurement to its match" {
 
 test "a part that moves nothing has a badge, and no arrow" {
   still = List.filled(steps + 1, Complex { re: 0.5, im: 0.0 })
-  picture = draw_arc(1, still, still)
-  expect picture.text().contains(`class="badge" cx="665.00" cy="479.00"`)
+  picture = draw_arc(1, still, badge_places(still, still).0)
+  expect picture.text().contains(`class="badge" cx="665.00" cy="441.00"`)
   expect not picture.text().contains("arrow")
+}
+
+test "the badges stay apart when the second arc runs back along the first" {
+  out = List.filled_by(steps + 1, step => complex.polar(0.5, F64(step)))
+  (first, second) = badge_places(out, each(out, out.reversed()))
+  expect (first - second).magnitude() * canvas.radius > 30.0
 }

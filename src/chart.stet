@@ -12,7 +12,7 @@ const style: Html = embed "style.html"
 // Returns the text of an SVG file.
 pub fn draw(found: Study) -> Text {
   matched: Html = if found.pair() is some(pair) {
-    "{sweep_picture.draw(found, pair)}\n{arc_picture.draw(found, pair)}"
+    "{arc_picture.draw(found, pair)}\n{sweep_picture.draw(found, pair)}"
   } else {
     ""
   }

@@ -30,8 +30,8 @@ fn draw_element(number: Int, element: Element, x: Int) -> Html {
   """
     <g class="part{number}" transform="translate({x},60)">
     {body}
-    {badge(number, "0", "-48")}
-    <text class="value" y="-19">{element.part.text()}</text>
+    {badge(number, "0", "-51")}
+    <text class="value" y="-22">{element.part.text()}</text>
     </g>
     """
 }

@@ -18,6 +18,7 @@ path, polyline { fill: none; stroke-linecap: round; stroke-linejoin: round }
 .part1 { color: #1b8a5a }
 .part2 { color: #8e44ad }
 .arc { stroke: currentColor; stroke-width: 2.5; stroke-linecap: butt }
+.part2 .arc { stroke-width: 3; stroke-dasharray: 8 5 }
 .arrow, .badge { fill: currentColor }
 .number { font-size: 13px; font-weight: bold; fill: #fff; text-anchor: middle }
 .neutral { color: #55636f }
