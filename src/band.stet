@@ -26,6 +26,15 @@ pub Band is FromText {
 
 // Returns the samples that were measured in this band, edges included.
 pub fn Band.samples(self, measured: Sweep) -> List<Sample> {
+  claim every sample in result { sample.hertz >= @low and sample.hertz <= @high }
+  claim every sample in result {
+    any taken in measured.samples { identical(taken, sample) }
+  }
+
+  claim every sample in measured.samples {
+    sample.hertz < @low or sample.hertz > @high or any kept in result { identical(kept, sample) }
+  }
+
   measured.samples.filter(sample => @low <= sample.hertz <= @high)
 }
 

@@ -1,12 +1,11 @@
 // Finds the pair of stocked parts that best matches an antenna across a band.
-import ./band { Band }
 import ./network { Element, Pair }
 import ./stock { Part }
-import ./sweep { Sample, Sweep }
+import ./sweep { Sample }
 import ./units { Quantity }
 
-// A pair has to lower the worst reflection by this much. With no margin, rounding could pass off
-// parts that do nothing as an improvement.
+// A pair has to lower the worst reflection by more than this. With no margin, rounding could pass
+// off parts that do nothing as an improvement.
 pub const min_improvement = 0.001
 
 pub type Verdict =
@@ -23,43 +22,178 @@ pub fn mismatch(pair: Pair?, sample: Sample, reference_ohms: Quantity) -> F64 {
   if magnitude >= 0.0 { magnitude } else { F64.infinity() }
 }
 
-pub fn worst_sample(pair: Pair?, samples: [Sample], reference_ohms: Quantity) -> Sample {
+// Returns the position of the sample with the largest mismatch.
+pub fn find_worst(pair: Pair?, samples: [Sample], ohms: Quantity) -> Size {
   require not samples.is_empty()
 
-  samples.max_by(sample => mismatch(pair, sample, reference_ohms)) else panic("there are samples")
+  claim result < samples.size
+  claim every sample in samples {
+    mismatch(pair, sample, ohms) <= mismatch(pair, samples[result], ohms)
+  }
+
+  var worst = 0, largest = mismatch(pair, samples[0], ohms)
+  for at, sample in samples {
+    invariant 0 <= worst < samples.size and identical(largest, mismatch(pair, samples[worst], ohms))
+    invariant every earlier in samples[..at] { mismatch(pair, earlier, ohms) <= largest }
+
+    here = mismatch(pair, sample, ohms)
+    if here > largest {
+      worst = at
+      largest = here
+    }
+  }
+
+  worst
 }
 
-pub fn recommend(measured: Sweep, band: Band, parts: [Part]) -> Verdict {
-  samples = band.samples(measured)
-  ohms = measured.reference_ohms
-  bare = mismatch(none, worst_sample(none, samples, ohms), ohms)
-  if bare >= 1.0 { return :total_reflection }
-  if best_pair(samples, ohms, parts, bare - min_improvement) is some(pair) {
-    :fit(pair)
-  } else {
-    :nothing_helps
+// What a pair, or the bare antenna, is judged by.
+fn worst_mismatch(pair: Pair?, samples: [Sample], ohms: Quantity) -> F64 {
+  require not samples.is_empty()
+
+  claim result >= 0.0
+  claim every sample in samples { mismatch(pair, sample, ohms) <= result }
+  claim any sample in samples { mismatch(pair, sample, ohms) == result }
+
+  mismatch(pair, samples[find_worst(pair, samples, ohms)], ohms)
+}
+
+spec fn is_stocked(element: Element, parts: [Part]) -> Bool {
+  any part in parts { identical(part, element.part) }
+}
+
+spec fn uses_stock(pair: Pair, parts: [Part]) -> Bool {
+  is_stocked(pair.first, parts) and is_stocked(pair.second, parts)
+}
+
+// `samples` are the measurements in the band, and `ohms` is their reference impedance.
+pub fn recommend(samples: [Sample], ohms: Quantity, parts: [Part]) -> Verdict {
+  require not samples.is_empty()
+
+  spec bare = worst_mismatch(none, samples, ohms)
+
+  claim (result is :total_reflection) == (bare >= 1.0)
+
+  // An offered pair is in stock, improves on the bare antenna, and is as good as any other.
+  claim if result is :fit(pair) { uses_stock(pair, parts) }
+  claim if result is :fit(pair) { worst_mismatch(pair, samples, ohms) < bare - min_improvement }
+  claim if result is :fit(pair) {
+    every other: Pair {
+      if uses_stock(other, parts) {
+        worst_mismatch(other, samples, ohms) >= worst_mismatch(pair, samples, ohms)
+      }
+    }
   }
+
+  // A pair that would help is never missed.
+  claim if result is :nothing_helps {
+    every other: Pair {
+      if uses_stock(other, parts) {
+        worst_mismatch(other, samples, ohms) >= bare - min_improvement
+      }
+    }
+  }
+
+  // Whatever the margin, the radio never faces as much reflection as it already could, or all of
+  // it.
+  claim if result is :fit(pair) {
+    every sample in samples {
+      mismatch(pair, sample, ohms) < bare and mismatch(pair, sample, ohms) < 1.0
+    }
+  }
+
+  unmatched = worst_mismatch(none, samples, ohms)
+  if unmatched >= 1.0 { return :total_reflection }
+  limit = unmatched - min_improvement
+  prove limit <= unmatched
+  elements = placed(parts)
+  best = best_pair(samples, ohms, elements, limit)
+  prove every other: Pair {
+    if uses_stock(other, parts) {
+      is_listed(other.first, elements) and is_listed(other.second, elements)
+    }
+  }
+
+  pair = best else return :nothing_helps
+  prove worst_mismatch(pair, samples, ohms) < unmatched
+  :fit(pair)
+}
+
+spec fn is_listed(element: Element, elements: [Element]) -> Bool {
+  any listed in elements { identical(listed, element) }
+}
+
+// Returns each part in series, and each in parallel.
+fn placed(parts: [Part]) -> List<Element> {
+  claim every element: Element { is_listed(element, result) == is_stocked(element, parts) }
+
+  parts.map(part => Element { placement: :series, part })
+    + parts.map(part => Element { placement: :parallel, part })
 }
 
 // Returns the pair whose worst reflection is lowest, if that's below `limit`. A tie goes to the
 // pair that's tried first.
-fn best_pair(samples: [Sample], ohms: Quantity, parts: [Part], limit: F64) -> Pair? {
-  require not samples.is_empty()
+fn best_pair(samples: [Sample], ohms: Quantity, elements: [Element], limit: F64) -> Pair? {
+  require not samples.is_empty(), not limit.is_nan()
 
-  elements = parts.map(part => Element { placement: :series, part })
-    + parts.map(part => Element { placement: :parallel, part })
+  claim if result is some(pair) {
+    is_listed(pair.first, elements) and is_listed(pair.second, elements)
+  }
+
+  claim if result is some(pair) { worst_mismatch(pair, samples, ohms) < limit }
+  claim every first in elements {
+    every second in elements {
+      worst_mismatch(Pair { first, second }, samples, ohms)
+        >= if result is some(pair) { worst_mismatch(pair, samples, ohms) } else { limit }
+    }
+  }
 
   // The few samples that were the worst for earlier pairs rule out nearly every later pair, which
   // then needn't be tried across the whole band.
-  var best: Pair? = none, to_beat = limit, hardest = List<Sample>()
-  for first in elements {
-    for second in elements {
-      pair = Pair { first, second }
-      if hardest.any(sample => mismatch(pair, sample, ohms) >= to_beat) { continue }
+  var best: Pair? = none, to_beat = limit, hardest = List<Size>()
+  for row, first in elements {
+    invariant every at in hardest { at < samples.size }
+    invariant if best is some(pair) {
+      is_listed(pair.first, elements)
+        and is_listed(pair.second, elements)
+        and to_beat == worst_mismatch(pair, samples, ohms)
+        and to_beat < limit
+    } else {
+      to_beat == limit
+    }
 
-      worst = worst_sample(pair, samples, ohms)
+    invariant every a in elements[..row] {
+      every b in elements {
+        worst_mismatch(Pair { first: a, second: b }, samples, ohms) >= to_beat
+      }
+    }
+
+    for column, second in elements {
+      invariant every at in hardest { at < samples.size }
+      invariant if best is some(pair) {
+        is_listed(pair.first, elements)
+          and is_listed(pair.second, elements)
+          and to_beat == worst_mismatch(pair, samples, ohms)
+          and to_beat < limit
+      } else {
+        to_beat == limit
+      }
+
+      invariant every a in elements[..row] {
+        every b in elements {
+          worst_mismatch(Pair { first: a, second: b }, samples, ohms) >= to_beat
+        }
+      }
+
+      invariant every b in elements[..column] {
+        worst_mismatch(Pair { first, second: b }, samples, ohms) >= to_beat
+      }
+
+      pair = Pair { first, second }
+      if hardest.any(at => mismatch(pair, samples[at], ohms) >= to_beat) { continue }
+
+      worst = find_worst(pair, samples, ohms)
       hardest.push_unique(worst)
-      score = mismatch(pair, worst, ohms)
+      score = mismatch(pair, samples[worst], ohms)
       if score < to_beat {
         best = pair
         to_beat = score

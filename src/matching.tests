@@ -1,7 +1,9 @@
+import ./band { Band }
 import ./circuit_model { Load, SomeLoad, SomePart }
 import ./complex
 import ./network { Placement }
 import ./stock
+import ./sweep { Sweep }
 
 const everywhere = Band { low: 1.0, high: 1e12 }
 
@@ -9,8 +11,12 @@ fn sweep_of(loads: [Load]) -> Sweep {
   Sweep { reference_ohms: 50.0, samples: loads.map(load => load.sample(50.0)) }
 }
 
+fn verdict_on(measured: Sweep, band: Band, parts: [Part]) -> Verdict {
+  recommend(band.samples(measured), measured.reference_ohms, parts)
+}
+
 fn advice(loads: [Load], band: Band, stock_list: Str) -> Text {
-  match recommend(sweep_of(loads), band, stock.parse(stock_list)) {
+  match verdict_on(sweep_of(loads), band, stock.parse(stock_list)) {
     :fit(Pair { first, second }) =>
       "{first.placement.name} {first.part}, {second.placement.name} {second.part}"
     :nothing_helps => "nothing helps"
@@ -38,14 +44,14 @@ test "one bad frequency counts if it's in the band, and not otherwise" {
 test "nothing is offered for a perfect antenna, or from parts that do next to nothing" {
   expect advice([Load { ..low_load, resistance: 50.0 }], everywhere, drawer) == "nothing helps"
   expect advice([Load { ..low_load, reactance: -9.0 }], everywhere, "1pH, 1F") == "nothing helps"
-  expect recommend(sweep_of([low_load]), everywhere, []) == :nothing_helps
+  expect verdict_on(sweep_of([low_load]), everywhere, []) == :nothing_helps
 }
 
 // Parts could bring 1.5 nearer to 1, which would look like an improvement.
 test "nothing is offered for an antenna that reflects everything, or more" {
   sample = Sample { hertz: 100e6, reflection: complex.one * each(1.0, -1.0, 1.5) }
   measured = Sweep { reference_ohms: 50.0, samples: [low_load.sample(50.0), sample] }
-  expect recommend(measured, everywhere, stock.parse(drawer)) == :total_reflection
+  expect verdict_on(measured, everywhere, stock.parse(drawer)) == :total_reflection
 }
 
 fn model_worst(loads: [Load], elements: [Element]) -> F64 {
@@ -79,7 +85,7 @@ test "the verdict is that of trying every pair at every frequency in the model" 
   }
 
   measured = sweep_of(loads + [Load { ..outside.load(), hertz: 3e9 }])
-  verdict = recommend(measured, Band { low: 1e6, high: 2e9 }, stocked.map(part => part.part()))
+  verdict = verdict_on(measured, Band { low: 1e6, high: 2e9 }, stocked.map(part => part.part()))
   if model_worst(loads, []) - lowest > 0.001 {
     expect verdict is :fit(pair)
       and model_worst(loads, [pair.first, pair.second]).is_near(lowest, 1e-9)

@@ -15,9 +15,18 @@ pub type Study {
 
 // Returns none if nothing was measured in the band.
 pub fn Study.of(take measured: Sweep, band: Band, parts: [Part]) -> Study? {
+  claim (result is none) == band.samples(old measured).is_empty()
+  claim if result is some(found) {
+    identical(found.in_band, band.samples(old measured))
+      and identical(
+        found.verdict,
+        matching.recommend(found.in_band, (old measured).reference_ohms, parts),
+      )
+  }
+
   in_band = band.samples(measured)
   if in_band.is_empty() { return none }
-  verdict = matching.recommend(measured, band, parts)
+  verdict = matching.recommend(in_band, measured.reference_ohms, parts)
   Study { measured, band, in_band, verdict }
 }
 
@@ -37,7 +46,7 @@ pub data Worst { reflection: F64, hertz: Quantity }
 
 pub fn Study.worst(self, pair: Pair?) -> Worst {
   ohms = @measured.reference_ohms
-  sample = matching.worst_sample(pair, @in_band, ohms)
+  sample = @in_band[matching.find_worst(pair, @in_band, ohms)]
   Worst { reflection: matching.mismatch(pair, sample, ohms), hertz: sample.hertz }
 }
 
