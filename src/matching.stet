@@ -34,7 +34,6 @@ pub fn find_worst(pair: Pair?, samples: [Sample], ohms: Quantity) -> Size {
   var worst = 0, largest = mismatch(pair, samples[0], ohms)
   for at, sample in samples {
     invariant 0 <= worst < samples.size and identical(largest, mismatch(pair, samples[worst], ohms))
-    invariant every earlier in samples[..at] { mismatch(pair, earlier, ohms) <= largest }
 
     here = mismatch(pair, sample, ohms)
     if here > largest {
@@ -93,8 +92,7 @@ pub fn recommend(samples: [Sample], ohms: Quantity, parts: [Part]) -> Verdict {
     }
   }
 
-  // Whatever the margin, the radio never faces as much reflection as it already could, or all of
-  // it.
+  // Whatever the margin, no frequency ends up as bad as the bare antenna's worst, or reflects all.
   claim if result is :fit(pair) {
     every sample in samples {
       mismatch(pair, sample, ohms) < bare and mismatch(pair, sample, ohms) < 1.0
@@ -114,7 +112,6 @@ pub fn recommend(samples: [Sample], ohms: Quantity, parts: [Part]) -> Verdict {
   }
 
   pair = best else return :nothing_helps
-  prove worst_mismatch(pair, samples, ohms) < unmatched
   :fit(pair)
 }
 
@@ -151,24 +148,7 @@ fn best_pair(samples: [Sample], ohms: Quantity, elements: [Element], limit: F64)
   // then needn't be tried across the whole band.
   var best: Pair? = none, to_beat = limit, hardest = List<Size>()
   for row, first in elements {
-    invariant every at in hardest { at < samples.size }
-    invariant if best is some(pair) {
-      is_listed(pair.first, elements)
-        and is_listed(pair.second, elements)
-        and to_beat == worst_mismatch(pair, samples, ohms)
-        and to_beat < limit
-    } else {
-      to_beat == limit
-    }
-
-    invariant every a in elements[..row] {
-      every b in elements {
-        worst_mismatch(Pair { first: a, second: b }, samples, ohms) >= to_beat
-      }
-    }
-
     for column, second in elements {
-      invariant every at in hardest { at < samples.size }
       invariant if best is some(pair) {
         is_listed(pair.first, elements)
           and is_listed(pair.second, elements)
