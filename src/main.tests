@@ -55,6 +55,17 @@ test "the report warns of a reflection above 1" with scenarios {
   })
 }
 
+// At some angles, a magnitude of 1 rounds to just below or above that.
+test "a magnitude of 1 is reported as total reflection, at any angle" with scenarios {
+  with_tool(() => {
+    write_file("stub", "# MHz MA\n100 1 {each(0..360)}")
+    expect run_command("stub -s drawer -b 100-100MHz").stderr.lines()[1..] == [
+      "Bare:    worst reflection 1.000 at 100 MHz (SWR ∞, return loss 0.0 dB)",
+      "No pair can help, since the antenna reflects all its power somewhere in the band.",
+    ]
+  })
+}
+
 test "a byte-order mark or a Latin-1 comment changes nothing" with scenarios {
   with_tool(() => {
     expected = run_command("whip -s drawer -b 99-101MHz")

@@ -8,6 +8,11 @@ import ./units { Quantity }
 // off parts that do nothing as an improvement.
 pub const min_improvement = 0.001
 
+// A magnitude of exactly 1 in a file can come out up to this far from 1, depending on its angle.
+pub const rounding = 1e-12
+
+pub fn is_total(magnitude: F64) -> Bool { magnitude >= 1.0 - rounding }
+
 pub type Verdict =
   | fit(Pair)
   | nothing_helps
@@ -70,7 +75,7 @@ pub fn recommend(samples: [Sample], ohms: Quantity, parts: [Part]) -> Verdict {
 
   spec bare = worst_mismatch(none, samples, ohms)
 
-  claim (result is :total_reflection) == (bare >= 1.0)
+  claim (result is :total_reflection) == (bare >= 1.0 - rounding)
 
   // An offered pair is in stock, improves on the bare antenna, and is as good as any other.
   claim if result is :fit(pair) { uses_stock(pair, parts) }
@@ -100,7 +105,7 @@ pub fn recommend(samples: [Sample], ohms: Quantity, parts: [Part]) -> Verdict {
   }
 
   unmatched = worst_mismatch(none, samples, ohms)
-  if unmatched >= 1.0 { return :total_reflection }
+  if is_total(unmatched) { return :total_reflection }
   limit = unmatched - min_improvement
   prove limit <= unmatched
   elements = placed(parts)

@@ -53,13 +53,14 @@ pub fn Study.worst(self, pair: Pair?) -> Worst {
 pub fn Worst.reflection_text(self) -> Text { @reflection.to_fixed(3) }
 
 pub fn Worst.swr_text(self) -> Text {
-  if @reflection >= 1.0 { return "∞" }
+  if matching.is_total(@reflection) { return "∞" }
   ((1.0 + @reflection) / (1.0 - @reflection)).to_fixed(2)
 }
 
 pub fn Worst.return_loss_text(self) -> Text {
   if @reflection == 0.0 { return "∞ dB" }
-  "{(20.0 * (1.0 / @reflection).log10()).to_fixed(1)} dB"
+  decibels = (-20.0 * @reflection.log10()).round_to(1)
+  if decibels == 0.0 { "0.0 dB" } else { "{decibels.to_fixed(1)} dB" }  // Never -0.0.
 }
 
 pub Worst is Shown {
@@ -94,8 +95,8 @@ pub fn Study.warnings(self) -> List<Text> {
     found.push("The band reaches past the sweep, so only {spanning(@in_band)} was judged.")
   }
 
-  // A magnitude of exactly 1 can round to just above it.
-  active = @measured.samples.count(sample => sample.reflection.magnitude() > 1.0 + 1e-12)
+  active =
+    @measured.samples.count(sample => sample.reflection.magnitude() > 1.0 + matching.rounding)
   if active > 0 {
     count = active.with_noun("measurement", "measurements")
     found.push("The reflection is above 1 in {count}, so check the calibration.")
