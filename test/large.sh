@@ -1,0 +1,23 @@
+#!/bin/sh
+# Runs the built program on 100,001 measurements and 1,000 parts, which make four million pairs.
+set -e
+
+# This antenna is worked out backward from 50 ohms, so that 8.2 nH in series and then 3.3 pF in
+# parallel match it perfectly at every frequency.
+awk 'BEGIN {
+  print "# Hz Z RI R 50"
+  for (i = 0; i <= 100000; i++) {
+    hertz = 800e6 + 2000 * i
+    omega = 6.283185307179586 * hertz
+    b = omega * 3.3e-12 * 50
+    printf "%d %.9f %.9f\n", hertz, 1 / (1 + b * b), b / (1 + b * b) - omega * 8.2e-9 / 50
+  }
+}' > antenna.s1p
+awk 'BEGIN { for (i = 1; i <= 500; i++) printf "%.1fnH, %.1fpF\n", i / 10, i / 10 }' > stock.txt
+
+"$PROGRAM" antenna.s1p --stock stock.txt --band 800MHz-1GHz --out chart.svg 2> report
+cat report
+grep -qF '100,001 measurements' report
+grep -qF 'Matched: worst reflection 0.000' report
+grep -qF 'fit 8.2 nH in series, then 3.3 pF in parallel' report
+[ "$(tail -n 1 chart.svg)" = '</svg>' ]
