@@ -1,7 +1,7 @@
 # Notes
 
 ## Open questions about the spec
-- **How much better is "improves"?** A pair has to lower the worst reflection by at least 0.001, the last digit that's printed. With no margin, rounding alone could recommend two parts that cancel each other.
+- **How much better is "improves"?** A pair has to lower the worst reflection by more than 0.001, the last digit that's printed. With no margin, rounding alone could recommend two parts that cancel each other.
 - **Are the parts ideal?** The spec gives a part nothing but its value, so they're taken to have no loss, tolerance or self-resonance.
 - **May a single part be offered?** The spec says pairs, so it never is, even where it would beat every pair.
 - **May a pair use one value twice?** Yes. The stock list gives values, and not counts.
@@ -14,3 +14,14 @@
 5. The chart tells the truth: each part's arc follows its circle, and the two lead from the bare sweep to the matched one.
 6. Grid lines stop before they merge.
 7. A file that can't be understood is refused, and never guessed at.
+
+## Other rules
+- If pairs tie, series comes before parallel, and then the value that's listed first.
+- The arcs are drawn at the measurement nearest the middle of those in the band.
+- A band that reaches past the sweep is judged on what was measured, with a warning.
+- A reflection above 1 gets a warning. One of 1 or more in the band, to within 1e-12, means that no pair is offered.
+- A point with a reflection above 1.05 isn't drawn, and leaves a break in its trace.
+- Measurements may come in any order, and if a frequency is repeated, each one counts.
+- A sweep needs exactly one option line, before its data. An empty sweep or stock list is refused.
+- Frequencies, values and the reference impedance have to be from 1e-18 to 1e18, and a reflection at most 1e18, so that the arithmetic can't overflow. So a measurement at 0 Hz is refused.
+- `--out` may not name an input file.
