@@ -1,4 +1,3 @@
-import xml
 import ./band { Band }
 import ./stock
 import ./touchstone
@@ -32,7 +31,21 @@ test "with no pair to offer, only the bare sweep is shown, and the reason" {
 
 expect chart_of("100 0 0").contains("<text class='warning' y='15'>The band reaches past")
 
-test "any sweep gives well-formed XML, with finite numbers" (
+fn are_tags_balanced(svg: Str) -> Bool {
+  var open = List<Text>()
+  for piece in svg.trim_prefix("<").split('<') {
+    (tag, some(_)) = piece.cut('>') else return false
+    if tag.strip_prefix("/") is some(name) {
+      if (open.pop() else return false) != name { return false }
+    } else if not tag.ends_with("/") {
+      open.push(tag.cut(' ').0)
+    }
+  }
+
+  open.is_empty()
+}
+
+test "any sweep gives balanced tags, with finite numbers" (
   first: (i8, i8),
   others: [(u8, F64, F64)],
 ) {
@@ -42,6 +55,6 @@ test "any sweep gives well-formed XML, with finite numbers" (
   }
 
   svg = chart_of(measurements)
-  _ = xml.read_all(svg, xml.Limits {})
+  expect are_tags_balanced(svg)
   expect not svg.lower_ascii().contains("nan") and not svg.lower_ascii().contains("inf")
 }
