@@ -34,6 +34,35 @@ pub fn Load.sample(self, reference_ohms: F64) -> Sample {
   Sample { hertz: @hertz, reflection: @reflection(reference_ohms) }
 }
 
+// Returns the reflection that the radio sees through these elements, the antenna's end first.
+pub fn Load.seen_through(self, elements: [Element], reference_ohms: F64) -> Complex {
+  var seen = self
+  for element in elements { seen = seen.fitted(element) }
+  seen.reflection(reference_ohms)
+}
+
+pub fn worst_reflection(loads: [Load], elements: [Element], reference_ohms: F64) -> F64 {
+  var worst = 0.0
+  for load in loads {
+    point = load.seen_through(elements, reference_ohms)
+    worst = max(worst, point.re.hypot(point.im))
+  }
+
+  worst
+}
+
+// Returns the lowest worst reflection that any two of these elements give.
+pub fn best_reflection(loads: [Load], elements: [Element], reference_ohms: F64) -> F64 {
+  var lowest = F64.infinity()
+  for first in elements {
+    for second in elements {
+      lowest = min(lowest, worst_reflection(loads, [first, second], reference_ohms))
+    }
+  }
+
+  lowest
+}
+
 // These are for generated tests. Their values are of a size to affect each other.
 pub data SomeLoad { megahertz: u8, resistance: u8, reactance: i8 }
 pub data SomePart { kind: Kind, size: u8 }

@@ -1,5 +1,6 @@
 // These tests run the real main on a simulated machine.
 import server/scenarios { CommandResult, read_file, run_command, write_file }
+import ./run_model { Job, SomeJob }
 
 // This antenna is 25 ohms at 100 MHz, with some reactance on either side.
 const whip =
@@ -118,4 +119,23 @@ test "the chart never replaces an input, and a failed save is reported" with sce
     expect read_file("whip") == whip and read_file("drawer") == drawer
     expect run_command("whip -s drawer -b 99-101MHz -o nowhere/chart.svg").exit_code == 3
   })
+}
+
+// Runs the command on the job's files, and compares all that it prints with the model.
+fn expect_model_followed(job: Job) {
+  write_file("antenna", job.sweep_file())
+  write_file("stock", job.stock_file())
+  result = run_command("antenna -s stock -b {job.band_option()}")
+  expect result.exit_code == 0
+  _ = job.expect_report(result.stderr)
+}
+
+test "a match follows the file's reference impedance" with scenarios {
+  job = run_model.dipole(each(12.5, 50.0, 75.0, 300.0))
+  expect job.is_helped()
+  with_tool(() => expect_model_followed(job))
+}
+
+test "any run follows the model" (job: SomeJob) with scenarios {
+  with_tool(() => expect_model_followed(job.job()))
 }

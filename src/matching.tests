@@ -1,5 +1,5 @@
 import ./band { Band }
-import ./circuit_model { Load, SomeLoad, SomePart }
+import ./circuit_model { Load, SomeLoad, SomePart, best_reflection, worst_reflection }
 import ./complex
 import ./network { Placement }
 import ./stock
@@ -7,8 +7,8 @@ import ./sweep { Sweep }
 
 const everywhere = Band { low: 1.0, high: 1e12 }
 
-fn sweep_of(loads: [Load]) -> Sweep {
-  Sweep { reference_ohms: 50.0, samples: loads.map(load => load.sample(50.0)) }
+fn sweep_of(loads: [Load], reference_ohms: Quantity = 50.0) -> Sweep {
+  Sweep { reference_ohms, samples: loads.map(load => load.sample(reference_ohms)) }
 }
 
 fn verdict_on(measured: Sweep, band: Band, parts: [Part]) -> Verdict {
@@ -54,24 +54,14 @@ test "nothing is offered for an antenna that reflects everything, or more" {
   expect verdict_on(measured, everywhere, stock.parse(drawer)) == :total_reflection
 }
 
-fn model_worst(loads: [Load], elements: [Element]) -> F64 {
-  var worst = 0.0
-  for load in loads {
-    var seen = load
-    for element in elements { seen = seen.fitted(element) }
-    point = seen.reflection(50.0)
-    worst = max(worst, point.re.hypot(point.im))
-  }
-
-  worst
-}
-
 test "the verdict is that of trying every pair at every frequency in the model" (
   center: SomeLoad,
   drifts: [(i8, i8)],
   outside: SomeLoad,
   stocked: [SomePart; 5],
+  other_reference: u8,
 ) {
+  reference = each(50.0, 1.0 + F64(other_reference))
   var loads: List<Load> = [center.load()]
   for (megahertz, ohms) in drifts {
     hertz = center.load().hertz + F64(megahertz) * 1e6
@@ -79,16 +69,12 @@ test "the verdict is that of trying every pair at every frequency in the model" 
   }
 
   elements = stocked.flat_map(part => Placement.all.map(placement => part.placed(placement)))
-  var lowest = F64.infinity()
-  for first in elements {
-    for second in elements { lowest = min(lowest, model_worst(loads, [first, second])) }
-  }
-
-  measured = sweep_of(loads + [Load { ..outside.load(), hertz: 3e9 }])
+  lowest = best_reflection(loads, elements, reference)
+  measured = sweep_of(loads + [Load { ..outside.load(), hertz: 3e9 }], reference)
   verdict = verdict_on(measured, Band { low: 1e6, high: 2e9 }, stocked.map(part => part.part()))
-  if model_worst(loads, []) - lowest > 0.001 {
+  if worst_reflection(loads, [], reference) - lowest > 0.001 {
     expect verdict is :fit(pair)
-      and model_worst(loads, [pair.first, pair.second]).is_near(lowest, 1e-9)
+      and worst_reflection(loads, [pair.first, pair.second], reference).is_near(lowest, 1e-9)
   } else {
     expect verdict == :nothing_helps
   }

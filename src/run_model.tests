@@ -1,0 +1,122 @@
+// What a whole run has to print, worked out in ohms by the circuit model.
+import ./circuit_model { Load, SomeLoad, SomePart, best_reflection, worst_reflection }
+import ./network { Element, Placement }
+import ./stock { Part }
+import ./svg_reader { number }
+
+// The loads are in order of frequency, and all but the first and the last are in the band.
+pub data Job { reference_ohms: F64, loads: List<Load>, parts: List<Part> }
+
+// The steps are uneven, so that the band's middle frequency isn't its middle measurement.
+const offsets_megahertz = [-30.0, -10.0, -9.0, -8.0, 1.0, 10.0, 30.0]
+
+pub fn dipole(reference_ohms: F64) -> Job {
+  coils = [2.2e-9, 5.6e-9, 12e-9, 22e-9].map(value => Part { kind: :coil, value })
+  capacitors = [1e-12, 2.2e-12, 4.7e-12, 10e-12].map(value => Part { kind: :capacitor, value })
+  loads = offsets_megahertz.map(offset => {
+    Load {
+      hertz: (868.0 + offset) * 1e6,
+      resistance: 36.0 + 0.1 * offset,
+      reactance: offset - 25.0,
+    }
+  })
+
+  Job { reference_ohms, loads, parts: coils + capacitors }
+}
+
+pub data SomeJob { reference: u8, center: SomeLoad, drifts: [i8; 7], stocked: [SomePart; 4] }
+
+pub fn SomeJob.job(self) -> Job {
+  center = @center.load()
+  loads = List.filled_by(7, at => Load {
+    hertz: center.hertz + offsets_megahertz[at] * 1e6,
+    resistance: center.resistance,
+    reactance: center.reactance + F64(@drifts[at]) / 4.0,
+  })
+
+  Job {
+    reference_ohms: 1.0 + 1.25 * F64(@reference),
+    loads,
+    parts: @stocked.map(part => part.part()),
+  }
+}
+
+// The measurements are written from the highest frequency down, since any order has to do.
+pub fn Job.sweep_file(self) -> Text {
+  var file = "# Hz S RI R {@reference_ohms}\n"
+  for load in @loads.reversed() {
+    point = load.reflection(@reference_ohms)
+    file.add("{load.hertz} {point.re} {point.im}\n")
+  }
+
+  file
+}
+
+pub fn Job.stock_file(self) -> Text {
+  @parts.map(part => "{part.value}{if part.kind is :coil { "H" } else { "F" }}").join("\n")
+}
+
+fn Job.in_band(self) -> List<Load> { @loads[1..@loads.size - 1] }
+
+pub fn Job.band_option(self) -> Text { "{@loads[1].hertz}-{@loads[@loads.size - 2].hertz}Hz" }
+
+fn Job.elements(self) -> List<Element> {
+  @parts.flat_map(part => Placement.all.map(placement => Element { placement, part }))
+}
+
+fn Job.worst(self, fitted: [Element]) -> F64 {
+  worst_reflection(@in_band(), fitted, @reference_ohms)
+}
+
+fn Job.best(self) -> F64 { best_reflection(@in_band(), @elements(), @reference_ohms) }
+
+pub fn Job.is_helped(self) -> Bool { @worst([]) - @best() > 0.001 }
+
+fn is_rounded(text: Str, exact: F64, places: Int) -> Bool {
+  text.cut('.').1?.size == places and number(text).is_near(exact, 0.500001 / F64(10).powi(places))
+}
+
+fn between(line: Str, before: Str, after: Str) -> Str {
+  rest = line.cut_text(before).1 else panic("'{line}' has no '{before}'")
+  rest.cut_text(after).0
+}
+
+fn Job.expect_figures(self, line: Str, label: Str, fitted: [Element]) {
+  worst = @worst(fitted)
+  expect line.starts_with(label)
+  expect is_rounded(between(line, "worst reflection ", " at "), worst, 3)
+  expect is_rounded(between(line, "(SWR ", ","), (1.0 + worst) / (1.0 - worst), 2)
+  loss = between(line, "return loss ", " dB)")
+  expect if loss == "∞" { worst < 1e-15 } else { is_rounded(loss, -20.0 * worst.log10(), 1) }
+
+  (frequency, unit) = between(line, " at ", " (").cut(' ')
+  expect unit == "MHz" or unit == "GHz"
+  hertz = number(frequency) * if unit == "MHz" { 1e6 } else { 1e9 }
+
+  named = @in_band().filter(load => load.hertz.is_near(hertz, 1.0))
+  expect named.size == 1 and worst_reflection(named, fitted, @reference_ohms).is_near(worst, 1e-9)
+}
+
+fn Job.stocked_element(self, words: Str) -> Element {
+  @elements().first_where(element => {
+    words == "{element.part} in {if element.placement is :series { "series" } else { "parallel" }}"
+  }) else panic("'{words}' isn't in stock")
+}
+
+// Returns the elements that the report says to fit, which are two or none.
+pub fn Job.expect_report(self, report: Str) -> List<Element> {
+  lines = report.lines()
+  expect lines[0].starts_with("Band: ") and lines[0].ends_with(", 5 measurements")
+  @expect_figures(lines[1], "Bare:", [])
+  if not @is_helped() {
+    expect lines[2..] == ["No pair in stock lowers the worst reflection by more than 0.001."]
+    return []
+  }
+
+  expect lines.size == 4
+  advice = lines[3].trim_prefix("From the antenna, fit ").trim_suffix(".")
+  fitted = advice.split_text(", then ").map(words => @stocked_element(words))
+  expect fitted.size == 2 and @worst(fitted).is_near(@best(), 1e-9)
+  @expect_figures(lines[2], "Matched:", fitted)
+  fitted
+}
