@@ -18,6 +18,7 @@
 ## Other rules
 - If pairs tie, series comes before parallel, and then the value that's listed first.
 - The arcs are drawn at the measurement nearest the middle of those in the band.
+- A grid label is rounded to two places, or to as many more as it takes to keep four digits.
 - A band that reaches past the sweep is judged on what was measured, with a warning.
 - A reflection above 1 gets a warning. One of 1 or more in the band, to within 1e-12, means that no pair is offered.
 - A point with a reflection above 1.05 isn't drawn, and leaves a break in its trace.

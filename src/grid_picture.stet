@@ -18,8 +18,11 @@ fn outline(line: Line) -> Text {
     + " M{xy(mirrored(start))} A{radius},{radius} 0 0 {lower_turn} {xy(mirrored(end))}"
 }
 
+// Rounds to two places, or to as many more as it takes to keep four digits.
 fn ohms_text(normalized: F64, reference_ohms: Quantity) -> Text {
-  "{(normalized * reference_ohms).round_to(2)}"
+  ohms = normalized * reference_ohms
+  places = (3.0 - ohms.log10().floor()).to_int_clamped(2, 100)
+  ohms.to_fixed(places).without_trailing_zeros()
 }
 
 fn labels(line: Line, reference_ohms: Quantity) -> Html {

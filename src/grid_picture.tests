@@ -2,7 +2,7 @@ import ./band { Band }
 import ./chart
 import ./stock
 import ./study { Study }
-import ./svg_reader { Arc, Circle, Picture, Point, Shape }
+import ./svg_reader { Arc, Circle, Picture, Point, Shape, pixel_rounding }
 import ./touchstone
 
 // Resistance 1 runs from the center to 0.5 + j0.5, clockwise above the axis. Reactance 1 runs from
@@ -18,15 +18,21 @@ test "the labels are in ohms" {
   expect picture.text().contains(">{each("15", "37.5", "75", "+j150", "−j1500")}<")
 }
 
+test ohms_text {
+  20.0, 50.0  => "1000"
+  3.0, 50.125 => "150.38"
+  0.5, 2.25   => "1.125"
+  0.2, 0.01   => "0.002"
+  0.2, 1e-18  => "0.0000000000000000002"
+  20.0, 1e18  => "20000000000000000000"
+}
+
 // The tests below judge the grid of a whole chart, so that they see every line, whatever drew it.
 fn drawn_chart() -> Picture {
   measured = touchstone.parse("# MHz RI\n100 -0.25 0")
   found = Study.of(measured, Band { low: 100e6, high: 100e6 }, stock.parse("39nH, 27pF"))
   svg_reader.read(chart.draw(found else panic("the band has a sample")))
 }
-
-// Places are printed to a hundredth of a pixel.
-const pixel_rounding = 0.02
 
 // Returns every line of the grid but the axis. Only the traces and the panel are in groups.
 fn grid_arcs(picture: Picture) -> List<Arc> {

@@ -1,5 +1,6 @@
 // These tests run the real main on a simulated machine.
 import server/scenarios { CommandResult, read_file, run_command, write_file }
+import ./chart_model
 import ./run_model { Job, SomeJob }
 
 // This antenna is 25 ohms at 100 MHz, with some reactance on either side.
@@ -127,7 +128,8 @@ fn expect_model_followed(job: Job) {
   write_file("stock", job.stock_file())
   result = run_command("antenna -s stock -b {job.band_option()}")
   expect result.exit_code == 0
-  _ = job.expect_report(result.stderr)
+  fitted = job.expect_report(result.stderr)
+  chart_model.expect_chart(result.stdout, job, fitted, result.stderr)
 }
 
 test "a match follows the file's reference impedance" with scenarios {

@@ -1,4 +1,5 @@
-// What a whole run has to print, worked out in ohms by the circuit model.
+// A whole run's files, and the report that it has to print, worked out in ohms by the circuit
+// model.
 import ./circuit_model { Load, SomeLoad, SomePart, best_reflection, worst_reflection }
 import ./network { Element, Placement }
 import ./stock { Part }
@@ -56,7 +57,10 @@ pub fn Job.stock_file(self) -> Text {
   @parts.map(part => "{part.value}{if part.kind is :coil { "H" } else { "F" }}").join("\n")
 }
 
-fn Job.in_band(self) -> List<Load> { @loads[1..@loads.size - 1] }
+pub fn Job.in_band(self) -> List<Load> { @loads[1..@loads.size - 1] }
+
+// The load that's nearest the middle of the band, going by the offsets.
+pub fn Job.middle(self) -> Load { @loads[4] }
 
 pub fn Job.band_option(self) -> Text { "{@loads[1].hertz}-{@loads[@loads.size - 2].hertz}Hz" }
 
@@ -64,7 +68,7 @@ fn Job.elements(self) -> List<Element> {
   @parts.flat_map(part => Placement.all.map(placement => Element { placement, part }))
 }
 
-fn Job.worst(self, fitted: [Element]) -> F64 {
+pub fn Job.worst(self, fitted: [Element]) -> F64 {
   worst_reflection(@in_band(), fitted, @reference_ohms)
 }
 
@@ -76,7 +80,7 @@ fn is_rounded(text: Str, exact: F64, places: Int) -> Bool {
   text.cut('.').1?.size == places and number(text).is_near(exact, 0.500001 / F64(10).powi(places))
 }
 
-fn between(line: Str, before: Str, after: Str) -> Str {
+pub fn between(line: Str, before: Str, after: Str) -> Str {
   rest = line.cut_text(before).1 else panic("'{line}' has no '{before}'")
   rest.cut_text(after).0
 }

@@ -1,6 +1,9 @@
 // Reads a finished chart back, so that tests can judge what a viewer would show. It takes the
 // chart's place and size from the picture, and shares no code with what drew it.
 
+// Places are printed to a hundredth of a pixel, so a distance between them is good to this.
+pub const pixel_rounding = 0.02
+
 pub data Point { x: F64, y: F64 }
 
 pub fn Point.distance(self, other: Point) -> F64 { (@x - other.x).hypot(@y - other.y) }
@@ -77,6 +80,27 @@ pub fn Picture.only(self, class: Str, group: Str = "") -> Shape {
 }
 
 pub fn Picture.rim(self) -> Circle { @only("disc").circle() }
+
+// Returns where a reflection belongs, on a chart with this rim. Inductive loads are above the axis.
+pub fn Circle.place_of(self, re: F64, im: F64) -> Point {
+  Point { x: @center.x + @radius * re, y: @center.y - @radius * im }
+}
+
+// Reads the corners of a polyline or a polygon, or of a path that's one unbroken line. A point that
+// repeats the one before is left out.
+pub fn Shape.points(self) -> List<Point> {
+  listed = if @tag == "path" { @get("d").trim_prefix("M").replace("L", "") } else { @get("points") }
+  var found = listed.words().map(point)
+  found.dedup()
+  found
+}
+
+// Returns the texts in the panel that have this class, from the top down.
+pub fn Picture.panel_texts(self, class: Str) -> List<Text> {
+  @shapes
+    .filter(shape => shape.is_in_panel and shape.tag == "text" and shape.has_class(class))
+    .map(shape => shape.text)
+}
 
 // Less than half of a circle. The angles are in radians, clockwise on the screen.
 pub data Arc { circle: Circle, start: Point, end: Point, start_angle: F64, turn: F64 }
