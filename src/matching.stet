@@ -21,7 +21,10 @@ pub type Verdict =
 // Returns the magnitude of the reflection, with the pair fitted or with none. Dividing by zero
 // gives NaN, which would drop out of a comparison unnoticed, so here it counts as infinite.
 pub fn mismatch(pair: Pair?, sample: Sample, reference_ohms: Quantity) -> F64 {
+  spec seen = network.seen_reflection(pair, sample, reference_ohms).magnitude()
+
   claim result >= 0.0
+  claim result == if seen.is_nan() { F64.infinity() } else { seen }
 
   magnitude = network.seen_reflection(pair, sample, reference_ohms).magnitude()
   if magnitude >= 0.0 { magnitude } else { F64.infinity() }
@@ -51,7 +54,7 @@ pub fn find_worst(pair: Pair?, samples: [Sample], ohms: Quantity) -> Size {
 }
 
 // What a pair, or the bare antenna, is judged by.
-fn worst_mismatch(pair: Pair?, samples: [Sample], ohms: Quantity) -> F64 {
+pub fn worst_mismatch(pair: Pair?, samples: [Sample], ohms: Quantity) -> F64 {
   require not samples.is_empty()
 
   claim result >= 0.0
@@ -65,7 +68,7 @@ spec fn is_stocked(element: Element, parts: [Part]) -> Bool {
   any part in parts { identical(part, element.part) }
 }
 
-spec fn uses_stock(pair: Pair, parts: [Part]) -> Bool {
+pub spec fn uses_stock(pair: Pair, parts: [Part]) -> Bool {
   is_stocked(pair.first, parts) and is_stocked(pair.second, parts)
 }
 

@@ -9,19 +9,47 @@ import ./units { Quantity }
 pub type Study {
   pub readonly measured: Sweep,
   pub readonly band: Band,
-  pub readonly in_band: List<Sample>,  // Never empty.
+  pub readonly in_band: List<Sample>,
   pub readonly verdict: Verdict,
 }
+  claim identical(@in_band, @band.samples(@measured)) and not @in_band.is_empty()
 
 // Returns none if nothing was measured in the band.
 pub fn Study.of(take measured: Sweep, band: Band, parts: [Part]) -> Study? {
   claim (result is none) == band.samples(old measured).is_empty()
+  claim if result is some(found) {
+    identical(found.measured, old measured) and identical(found.band, band)
+  }
+
   claim if result is some(found) {
     identical(found.in_band, band.samples(old measured))
       and identical(
         found.verdict,
         matching.recommend(found.in_band, (old measured).reference_ohms, parts),
       )
+  }
+
+  // The rules again, in terms of the pair and the figures that are shown. The margin is written
+  // out, so that a change to the search's own can't change these.
+  claim if result is some(found) and found.pair() is some(pair) {
+    matching.uses_stock(pair, parts)
+      and found.worst(pair).reflection < found.worst(none).reflection - 0.001
+  }
+
+  claim if result is some(found) and found.pair() is some(pair) {
+    every other: Pair {
+      if matching.uses_stock(other, parts) {
+        found.worst(other).reflection >= found.worst(pair).reflection
+      }
+    }
+  }
+
+  claim if result is some(found) and found.pair() is none {
+    found.worst(none).reflection >= 1.0 - 1e-12 or every other: Pair {
+      if matching.uses_stock(other, parts) {
+        found.worst(other).reflection >= found.worst(none).reflection - 0.001
+      }
+    }
   }
 
   in_band = band.samples(measured)
@@ -45,6 +73,23 @@ pub fn Study.middle_sample(self) -> Sample {
 pub data Worst { reflection: F64, hertz: Quantity }
 
 pub fn Study.worst(self, pair: Pair?) -> Worst {
+  spec reference = @measured.reference_ohms
+
+  // This is the figure that the search judges by.
+  claim result.reflection == matching.worst_mismatch(pair, @in_band, reference)
+
+  // Nothing that was measured in the band is worse, and the frequency that's named is this bad.
+  claim every sample in @measured.samples {
+    if @band.low <= sample.hertz <= @band.high {
+      matching.mismatch(pair, sample, reference) <= result.reflection
+    }
+  }
+
+  claim @band.low <= result.hertz <= @band.high
+  claim any sample in @measured.samples {
+    sample.hertz == result.hertz and matching.mismatch(pair, sample, reference) == result.reflection
+  }
+
   ohms = @measured.reference_ohms
   sample = @in_band[matching.find_worst(pair, @in_band, ohms)]
   Worst { reflection: matching.mismatch(pair, sample, ohms), hertz: sample.hertz }
