@@ -5,8 +5,9 @@ import system
 import ./band { Band, spanning }
 import ./chart
 import ./line_error { LineError }
-import ./stock
+import ./stock { Part }
 import ./study { Study }
+import ./sweep { Sweep }
 import ./touchstone
 
 // Finds the two stocked parts that best match an antenna across a band, and draws a Smith chart.
@@ -23,6 +24,8 @@ Options is cli.Cli {
 
 // Each case holds the message for the user.
 type Failure = bad_input(Text) | read_failed(Text) | write_failed(Text)
+
+claim never uses files except [run]
 
 // Analyzers write comments in all sorts of encodings, so a file needn't be valid UTF-8.
 fn load<T: Owned>(path: Path, name: Str, parse: fn(Str) -> T fails LineError) -> T {
@@ -41,6 +44,37 @@ fn refuse_to_overwrite(out: Path, input: Path) {
 }
 
 fn run(options: Options) {
+  // What's drawn and reported is the study of the sweep and the stock that were read, in the user's
+  // band.
+  claim before Study.of(measured, band, parts) {
+    identical(band, options.band)
+      and any load<Sweep>(path, _, _) returned loaded {
+        path == options.sweep.path() and identical(loaded, measured)
+      }
+      and any load<List<Part>>(path, _, _) returned loaded {
+        path == options.stock.path() and identical(loaded[..], parts)
+      }
+  }
+
+  claim before chart.draw(drawn) {
+    last Study.of returned some(found) and identical(drawn, found)
+  }
+
+  claim before io.print_error(text) {
+    last Study.of returned some(found) and text == found.report()
+  }
+
+  claim if succeeds { io.print_error called }
+
+  // The chart is only saved once its file is known to be neither input.
+  claim never uses files except [files.read, io.save_or_print]
+  claim before io.save_or_print(out, _) {
+    if out is some(path) {
+      io.is_same_file(path, options.sweep.path()) returned false
+        and io.is_same_file(path, options.stock.path()) returned false
+    }
+  }
+
   measured = load(options.sweep.path(), options.sweep.text(), touchstone.parse)
   parts = load(options.stock.path(), options.stock.text(), stock.parse)
   swept = spanning(measured.samples)

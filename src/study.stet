@@ -110,6 +110,10 @@ pub fn Worst.return_loss_text(self) -> Text {
 
 pub Worst is Shown {
   fn text(self) -> Text {
+    claim result.starts_with(
+      "worst reflection {@reflection.to_fixed(3)} at {units.format(@hertz, "Hz")} ("
+    )
+
     "worst reflection {@reflection_text()} at {units.format(@hertz, "Hz")}"
       + " (SWR {@swr_text()}, return loss {@return_loss_text()})"
   }
@@ -122,6 +126,14 @@ pub fn Study.band_text(self) -> Text {
 }
 
 pub fn Study.advice(self) -> Text {
+  claim if @pair() is some(Pair { first, second }) {
+    result
+      == "From the antenna, fit {first.part} in {first.placement.name},"
+        + " then {second.part} in {second.placement.name}."
+  } else {
+    result.starts_with("No pair ")
+  }
+
   match @verdict {
     :fit(Pair { first, second }) =>
       "From the antenna, fit {describe(first)}, then {describe(second)}."
@@ -151,9 +163,16 @@ pub fn Study.warnings(self) -> List<Text> {
 }
 
 pub fn Study.report(self) -> Text {
-  var lines: List<Text> = ["Band:    {@band_text()}", "Bare:    {@worst(none)}"]
-  if @pair() is some(pair) { lines.push("Matched: {@worst(pair)}") }
-  lines.push(@advice())
-  for warning in @warnings() { lines.push("Warning: {warning}") }
-  lines.join("\n")
+  spec head = "Band:    {@band_text()}\nBare:    {@worst(none)}\n"
+
+  claim if @pair() is some(pair) {
+    result.starts_with("{head}Matched: {@worst(pair)}\n{@advice()}")
+  } else {
+    result.starts_with("{head}{@advice()}")
+  }
+
+  var text = "Band:    {@band_text()}\nBare:    {@worst(none)}\n"
+  if @pair() is some(pair) { text.add("Matched: {@worst(pair)}\n") }
+  text.add(@advice())
+  text + @warnings().map(warning => "\nWarning: {warning}").join("")
 }
