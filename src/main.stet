@@ -27,10 +27,15 @@ type Failure = bad_input(Text) | read_failed(Text) | write_failed(Text)
 
 claim never uses files except [run]
 
-// Analyzers write comments in all sorts of encodings, so a file needn't be valid UTF-8.
+// Analyzers write comments in all sorts of encodings, so a file needn't be valid UTF-8. A CR by
+// itself has to end a line too, or a comment would hide the values after it.
+fn decode(contents: [u8]) -> Text {
+  contents.utf8_lossy().trim_prefix("\u{feff}").replace("\r\n", "\n").replace("\r", "\n")
+}
+
 fn load<T: Owned>(path: Path, name: Str, parse: fn(Str) -> T fails LineError) -> T {
   contents = io.read(path) catch e { fail Failure.read_failed("{e}") }
-  parse(contents.utf8_lossy().trim_prefix("\u{feff}")) catch e {
+  parse(decode(contents)) catch e {
     place = if e.line_number is some(number) { "{name}:{number}" } else { "{name}" }
     fail Failure.bad_input("{place}: {e.message}")
   }

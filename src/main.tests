@@ -78,6 +78,19 @@ test "a byte-order mark or a Latin-1 comment changes nothing" with scenarios {
   })
 }
 
+test "a comment ends with its line, whichever way the lines end" with scenarios {
+  with_tool(() => {
+    expected = run_command("whip -s drawer -b 99-101MHz")
+    line_end = each("\r", "\r\n")
+    write_file("drawer", drawer.replace("\n", line_end))
+    write_file("whip", whip.replace("\n101 ", " ! the middle{line_end}101 "))
+    expect run_command("whip -s drawer -b 99-101MHz") == expected
+
+    write_file("typo", "1nH{line_end}4n7")
+    expect run_command("whip -s typo -b 99-101MHz").stderr.starts_with("smith: typo:2: ")
+  })
+}
+
 test "bad input is refused with its place" with scenarios {
   with_tool(() => {
     write_file("empty", "")
