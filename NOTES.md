@@ -16,7 +16,7 @@
 7. A file that can't be understood is refused, and never guessed at.
 
 ## Other rules
-- If pairs tie, series comes before parallel, and then the value that's listed first.
+- If pairs tie, series comes before parallel, and then the value that's listed first. The part at the antenna is compared first. Rounding can decide between pairs that only tie on paper.
 - The arcs are drawn at the measurement nearest the middle of those in the band.
 - A grid label is rounded to two places, or to as many more as it takes to keep four digits.
 - A band that reaches past the sweep is judged on what was measured, with a warning.

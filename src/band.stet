@@ -42,6 +42,10 @@ pub fn Band.samples(self, measured: Sweep) -> List<Sample> {
 pub fn spanning(samples: [Sample]) -> Band {
   require not samples.is_empty()
 
+  claim every sample in samples { result.low <= sample.hertz <= result.high }
+  claim any sample in samples { sample.hertz == result.low }
+  claim any sample in samples { sample.hertz == result.high }
+
   var low = samples[0].hertz, high = samples[0].hertz
   for sample in samples {
     if sample.hertz < low { low = sample.hertz }

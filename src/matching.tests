@@ -47,6 +47,15 @@ test "nothing is offered for a perfect antenna, or from parts that do next to no
   expect verdict_on(sweep_of([low_load]), everywhere, []) == :nothing_helps
 }
 
+// A huge capacitor in series, or a huge coil in parallel, does nothing, so these tie exactly.
+test "a tie goes to series before parallel, and then to the value that's listed first" {
+  whip = Load { hertz: 100e6, resistance: 50.0, reactance: -94.0 }
+  expect advice([whip], everywhere, "1e18H, 150nH, 1e18F") == "series 150 nH, series 1 EF"
+  expect advice([whip], everywhere, "1e18H, 150nH") == "series 150 nH, parallel 1 EH"
+  expect advice([whip], everywhere, "1e17F, 1e18F, 150nH") == "series 100 PF, series 150 nH"
+  expect advice([whip], everywhere, "1e18F, 1e17F, 150nH") == "series 1 EF, series 150 nH"
+}
+
 // Parts could bring 1.5 nearer to 1, which would look like an improvement.
 test "nothing is offered for an antenna that reflects everything, or more" {
   sample = Sample { hertz: 100e6, reflection: complex.one * each(1.0, -1.0, 1.5) }

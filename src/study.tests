@@ -1,0 +1,41 @@
+import ./stock
+import ./touchstone
+
+fn study_of(measurements: Str, band: Str) -> Study {
+  measured = touchstone.parse("# MHz RI\n{measurements}")
+  Study.of(measured, Band.read(band) else panic("that's a band"), stock.parse("39nH, 27pF"))
+    else panic("the band has samples")
+}
+
+const uneven = "10 0 0\n100 0 0\n101 0 0\n102 0 0\n106 0 0\n110 0 0\n900 0 0"
+
+test "the arcs' frequency depends only on the measurements in the band" {
+  expect study_of(uneven, each("100-110MHz", "11-110MHz", "100-899MHz")).middle_sample().hertz
+    == 106e6
+}
+
+test "a band is warned of only if it reaches past the sweep" {
+  expect study_of(uneven, each("10-900MHz", "99-111MHz")).warnings().is_empty()
+  expect study_of(uneven, "9-105MHz").warnings()
+    == ["The band reaches past the sweep, so only 10 MHz - 102 MHz was judged."]
+  expect study_of(uneven, "105-901MHz").warnings()
+    == ["The band reaches past the sweep, so only 106 MHz - 900 MHz was judged."]
+}
+
+test "a reflection above 1 outside the band is warned of, and a pair is still offered" {
+  found = study_of("90 1.001 0\n100 -0.25 0\n110 0 -2", "100-100MHz")
+  expect found.pair() is not none
+  expect found.report().lines()[4..]
+    == ["Warning: The reflection is above 1 in 2 measurements, so check the calibration."]
+}
+
+test "each measurement of a repeated frequency counts" {
+  found = study_of(each("100 0.1 0\n100 0.4 0", "100 0.4 0\n100 0.1 0"), "100-100MHz")
+  expect found.worst(none) == Worst { reflection: 0.4, hertz: 100e6 }
+  expect found.band_text() == "100 MHz - 100 MHz, 2 measurements"
+}
+
+test "only a reflection within 1e-12 of 1 counts as total" {
+  expect study_of("100 0.9999999999995 0", "100-100MHz").verdict == :total_reflection
+  expect study_of("100 0.999999999998 0", "100-100MHz").verdict == :nothing_helps
+}
