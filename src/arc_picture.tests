@@ -29,3 +29,11 @@ test "the badges stay apart when the second arc runs back along the first" {
   (first, second) = badge_places(out, each(out, out.reversed()))
   expect (first - second).magnitude() * canvas.radius > 30.0
 }
+
+test "an arrowhead points the way that the arc goes" {
+  rightward = List.filled_by(steps + 1, step => Complex { re: F64(step) / 240.0, im: 0.0 })
+  expect arrowhead(rightward).text().contains("'665.00,460.00 651.00,465.60 651.00,454.40'")
+
+  upward = rightward.map(point => complex.imaginary(point.re))
+  expect arrowhead(upward).text().contains("'465.00,260.00 470.60,274.00 459.40,274.00'")
+}

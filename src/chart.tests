@@ -1,5 +1,6 @@
 import ./band { Band }
 import ./stock
+import ./svg_reader
 import ./touchstone
 
 fn chart_of(measurements: Str) -> Text {
@@ -30,6 +31,26 @@ test "with no pair to offer, only the bare sweep is shown, and the reason" {
 }
 
 expect chart_of("100 0 0").contains("<text class='warning' y='15'>The band reaches past")
+
+test "the key names what's drawn" {
+  common: List<Text> = ["The band, from low to high", "Worst reflection in the band"]
+  expect key_of(chart_of("100 0 0\n101 0 0")) == ["Bare sweep", common[0], common[1]]
+  expect key_of(chart_of("100 -0.25 0\n101 -0.25 0"))
+    == ["Bare sweep", "Matched sweep", common[0], common[1], "Arcs at 100 MHz"]
+}
+
+fn key_of(svg: Str) -> List<Text> {
+  svg_reader.read(svg).shapes.filter(shape => shape.get("x") == "56").map(shape => shape.text)
+}
+
+test "the panel has room for a pair and both warnings" {
+  svg = chart_of("100.00000000000001 -0.25 0\n100.99999999999999 -0.25 0\n110 2 0")
+  expect svg.contains("<polyline")
+    and svg.contains("reaches past")
+    and svg.contains("calibration.<")
+  tops = svg.split_text("translate(955,")[1..].map(rest => svg_reader.number(rest.cut(')').0))
+  expect tops.all(top => top + 21.0 <= F64(height))
+}
 
 fn are_tags_balanced(svg: Str) -> Bool {
   var open = List<Text>()

@@ -114,3 +114,14 @@ test "the drawn grid leaves no part of the chart bare" {
     }
   }
 }
+
+// Minor lines have no labels, so a reader counts on their being at round values.
+test "every drawn line is at a multiple of a twentieth of the reference" {
+  picture = drawn_chart()
+  rim = picture.rim()
+  for arc in grid_arcs(picture) {
+    value = rim.radius / arc.circle.radius - if is_resistance(arc, rim) { 1.0 } else { 0.0 }
+    round_value = (value * 20.0).round() / 20.0
+    expect value.is_near(round_value, 0.0005 * round_value)
+  }
+}

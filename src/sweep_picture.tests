@@ -29,3 +29,15 @@ test "the whole sweep is drawn before and after, with the band picked out" {
   // At 100 MHz, 30 ohms with 39 nH in series and then 27 pF in parallel is 50.0 - j1.6 ohms.
   expect draw(found, found.pair()).text().contains(`"band" d="M464.96,466.33 `)
 }
+
+test "a point is drawn up to a reflection of 1.05" {
+  expect outline([real(-1.05), real(1.051)]) == "M45.00,460.00 L45.00,460.00"
+}
+
+test "the worst reflection's circle is only drawn inside the rim" {
+  reflection = each(0.999, 1.0, 1.2)
+  measured = touchstone.parse("# MHz RI\n100 {reflection} 0")
+  found =
+    Study.of(measured, Band { low: 100e6, high: 100e6 }, []) else panic("the band has samples")
+  expect draw(found, none).text().contains("'worst'") == (reflection < 1.0)
+}
