@@ -79,3 +79,15 @@ test "any sweep gives balanced tags, with finite numbers" (
   expect are_tags_balanced(svg)
   expect not svg.lower_ascii().contains("nan") and not svg.lower_ascii().contains("inf")
 }
+
+test "a chart has finite numbers at the ends of every range" {
+  (hertz, ohms) = (each(1e-18, 1.0, 1e18), each(1e-18, 1.0, 1e18))
+  reflection = each("0 0", "0.5 0.5", "-0.999999999998 0", "0 0.999999999998", "1e18 0")
+  measured = touchstone.parse("# Hz RI R {ohms}\n2 -1e18 0\n{hertz} {reflection}")
+  parts = stock.parse("1e-18H, 0.1H, 1e18H, 1e-18F, 0.1F, 1e18F")
+  svg = draw(
+    Study.of(measured, Band { low: hertz, high: hertz }, parts) else panic("the band has a sample")
+  )
+  expect are_tags_balanced(svg)
+  expect not svg.lower_ascii().contains("nan") and not svg.lower_ascii().contains("inf")
+}

@@ -35,6 +35,11 @@ const max_reflection = 1e18
 
 // Returns the samples in order of frequency. There's at least one.
 pub fn parse(text: Str) -> Sweep {
+  claim if succeeds { not result.samples.is_empty() }
+  claim if succeeds {
+    every at in 1..result.samples.size { result.samples[at - 1].hertz <= result.samples[at].hertz }
+  }
+
   var options: Options? = none, samples = List<Sample>()
   for index, line in text.lines() {
     content = line.cut('!').0.trim()

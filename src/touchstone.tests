@@ -1,3 +1,4 @@
+import ./circuit_model { SomeLoad }
 import ./line_error { LineError }
 
 test "an analyzer's file is read, with its comments, tabs and line ends" {
@@ -25,6 +26,26 @@ test "every format gives the same reflection" {
   expect found.reference_ohms == 50.0
   expect found.samples[0].hertz == 2e9
   expect (found.samples[0].reflection - Complex { re: 0.5, im: 0.5 }).magnitude() < 1e-12
+}
+
+// Z and Y data are normalized to the reference, and not in ohms or siemens.
+test "any load is read the same in every format, at any reference" (antenna: SomeLoad, ohms: u8) {
+  (load, reference) = (antenna.load(), 0.5 + F64(ohms))
+  expected = load.reflection(reference)
+  (r, x) = (load.resistance / reference, load.reactance / reference)
+  (parameter, re, im) = each(
+    ("S", expected.re, expected.im),
+    ("Z", r, x),
+    ("Y", r / (r * r + x * x), -x / (r * r + x * x)),
+  )
+
+  (size, degrees) = (re.hypot(im), im.atan2(re).to_degrees())
+  (notation, first, second) =
+    each(("RI", re, im), ("MA", size, degrees), ("DB", 20.0 * size.log10(), degrees))
+  found =
+    parse("# kHz {parameter} {notation} R {reference}\n{load.hertz / 1000.0} {first} {second}")
+  expect found.reference_ohms == reference and found.samples[0].hertz == load.hertz
+  expect (found.samples[0].reflection - expected).magnitude() < 1e-12
 }
 
 test "samples are sorted, and a repeated frequency keeps both" {

@@ -32,3 +32,14 @@ test "a quantity is printed with a prefix, and without rounding" {
   expect format(1e-18, "F") == "1 aF"
   expect format(1e18, "Hz") == "1 EHz"
 }
+
+test "any quantity is printed with every digit, and the right prefix" (digits: u64) {
+  quantity = Quantity.of(
+    F64.from_bits(F64(1).bits() + digits % (1 << 52)) * F64(2).powi(each(-59..59))
+  ) else panic("that's in range")
+  (number, some(prefix)) = format(quantity, "").cut(' ') else panic("there's a space")
+  thousands = ["a", "f", "p", "n", "µ", "m", "", "k", "M", "G", "T", "P"].find(prefix)
+    else panic("that's no prefix")
+  expect "{number}e{3 * thousands - 18}".to_float() == F64(quantity)
+  expect number.to_float() is some(shown) and 1.0 <= shown <= 1000.0
+}

@@ -24,6 +24,16 @@ echo '10nH, 39nH, 10pF, 33pF' > stock.txt
 expect_exit 0 "$PROGRAM" whip.s1p --stock stock.txt --band 100-100MHz
 expect_text err 'fit 39 nH in series, then 33 pF in parallel'
 
+# An input is never replaced, even under another name.
+ln -s whip.s1p soft_link
+ln stock.txt hard_link
+for name in soft_link hard_link; do
+  expect_exit 3 "$PROGRAM" whip.s1p --stock stock.txt --band 100-100MHz --out "$name"
+  expect_text err 'names one of the input files'
+done
+expect_text whip.s1p '100 0.5 0'
+expect_text stock.txt '10nH, 39nH'
+
 expect_exit 2 "$PROGRAM" missing --stock stock.txt --band 100-100MHz
 expect_text err 'no such file or folder'
 
