@@ -28,20 +28,33 @@ band with no measurements, 2 for a wrong option or a file that can't be read, an
 can't be written.
 
 ## What's proved
-For any sweep, band and stock list that have been read:
+For any sweep, band and stock list that have been read, at any reference impedance:
 - Both parts of an offered pair are on the stock list.
 - A pair is judged by its worst reflection over exactly the measurements in the band, edges included.
-- An offered pair's worst reflection is below the bare antenna's, by more than a fixed margin.
+- An offered pair's worst reflection is below the bare antenna's, by more than 0.001.
 - No other pair from the stock has a lower one.
 - If any pair would beat the bare antenna by that margin, one is offered, unless the antenna reflects
   all its power somewhere in the band.
+- A run that succeeds prints a report that names that pair, in order, or says that there's none. Its
+  worst reflections are those that the pair was judged by, rounded to three places, and each comes
+  with a frequency in the band where it occurs.
+- The chart is only saved after a check that `--out` is neither input, and nothing else is saved.
 
-These are about the reflections that the program computes. The formulas for those are only tested.
+The proofs are about runs that don't panic, and they stop at three places:
+- **The files.** They start from what the readers return. Of those, it's only proved that a sweep is
+  in order of frequency, and isn't empty.
+- **The physics.** They're about the reflections that the program computes, and not the formulas.
+- **The output.** They don't cover how a value or a frequency is spelled, the SWR, the return loss or
+  the warnings. The chart is proved to be given the same result as the report, but not to show it.
 
 ## What's only tested
 - The circuit's formulas and the arcs, against a separate model and a textbook's example.
 - Reading the two files and the band, and printing each value without rounding.
-- That grid lines stay 6 pixels from their neighbors, and end on a crossing line.
-- The report and the SVG.
+- Whole runs, against that model, with reference impedances from 1 to 320 ohms. The report's figures,
+  both sweeps, the arcs, the grid's labels and the panel are read back from what the command prints.
+- That the lines of the drawn grid stay 6 pixels from their neighbors, and end on a crossing line.
+- The warnings, how a tie is settled, the frequency of the arcs, and the drawing of the circuit.
 - Size: 100,001 measurements with 1,000 parts, which take under a second. The search grows with the
   square of the stock list, and 10,000 parts took about 15 seconds when timed by hand.
+
+Indexes and ranges that the compiler couldn't prove safe are checked at run time.
