@@ -116,6 +116,21 @@ test "a wrong command line is explained" with scenarios {
   })
 }
 
+test "an option that's given twice is refused, so that neither value is dropped" with scenarios {
+  with_tool(() => {
+    write_file("coils", "39nH")
+    (name, options) = each(
+      ("--stock", "-s coils --stock drawer -b 99-101MHz"),
+      ("--stock", "-s coils --stock drawer -b 99-101MHz -o coils"),
+      ("--band", "-s drawer -b 90-90MHz --band 110-110MHz"),
+      ("--out", "-s drawer -b 99-101MHz -o first.svg --out second.svg"),
+    )
+
+    expect run_command("whip {options}") == refusal(2, "{name} was given twice (see --help)")
+    expect read_file("coils") == "39nH"
+  })
+}
+
 test "the chart is printed, or saved with --out" with scenarios {
   with_tool(() => {
     printed = run_command("whip -s drawer -b 99-101MHz")
