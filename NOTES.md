@@ -27,3 +27,4 @@
 - A sweep needs exactly one option line, before its data. An empty sweep or stock list is refused.
 - Frequencies, values and the reference impedance have to be from 1e-18 to 1e18, and a reflection at most 1e18, so that the arithmetic can't overflow. So a measurement at 0 Hz is refused.
 - `--out` may not name an input file.
+- An option may only be given once, so a run has one stock list and one band.
