@@ -91,6 +91,14 @@ test "a comment ends with its line, whichever way the lines end" with scenarios 
   })
 }
 
+test "a line separator after a comment doesn't hide the coils" with scenarios {
+  with_tool(() => {
+    write_file("pasted", "# Coils\u{2028}39nH\n# Capacitors\n33pF\n")
+    expect run_command("whip -s pasted -b 99-101MHz").stderr.lines().last()
+      == "From the antenna, fit 39 nH in series, then 33 pF in parallel."
+  })
+}
+
 test "bad input is refused with its place" with scenarios {
   with_tool(() => {
     write_file("empty", "")
