@@ -1,4 +1,5 @@
 // These tests run the real main on a simulated machine.
+import unicode
 import server/scenarios { CommandResult, read_file, run_command, write_file }
 import ./chart_model
 import ./run_model { Job, SomeJob }
@@ -97,6 +98,25 @@ test "a line separator after a comment doesn't hide the coils" with scenarios {
     expect run_command("whip -s pasted -b 99-101MHz").stderr.lines().last()
       == "From the antenna, fit 39 nH in series, then 33 pF in parallel."
   })
+}
+
+// Unicode's line breaks are all of its whitespace, apart from the spaces and the tab.
+fn is_line_break(char: Char) -> Bool {
+  char.is_space() and char != '\t' and unicode.category(char) is not :space_separator
+}
+
+test "in either file, a comment ends at any line break, and at no other character" {
+  var line_breaks = List<Int>(), in_stock = List<Int>(), in_sweep = List<Int>()
+  for code in 0..=0xffff {
+    char = Char.of(u32(code)) else continue
+    if is_line_break(char) { line_breaks.push(code) }
+    if stock.parse(decode("1pF # note{char}2pF")).size == 2 { in_stock.push(code) }
+    measured = touchstone.parse(decode("# MHz RI\n1 0 0 ! note{char}2 0 0"))
+    if measured.samples.size == 2 { in_sweep.push(code) }
+  }
+
+  expect in_stock == line_breaks
+  expect in_sweep == line_breaks
 }
 
 test "bad input is refused with its place" with scenarios {
