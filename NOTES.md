@@ -23,7 +23,7 @@
 - A reflection above 1 gets a warning. One of 1 or more in the band, to within 1e-12, means that no pair is offered.
 - A point with a reflection above 1.05 isn't drawn, and leaves a break in its trace.
 - Measurements may come in any order, and if a frequency is repeated, each one counts.
-- In either file, a line ends with LF, CR LF or CR.
+- In either file, a line ends with any of Unicode's line breaks: LF, CR LF, CR, VT, FF, NEL, or the line or paragraph separator.
 - A sweep needs exactly one option line, before its data. An empty sweep or stock list is refused.
 - Frequencies, values and the reference impedance have to be from 1e-18 to 1e18, and a reflection at most 1e18, so that the arithmetic can't overflow. So a measurement at 0 Hz is refused.
 - `--out` may not name an input file.

@@ -27,10 +27,15 @@ type Failure = bad_input(Text) | read_failed(Text) | write_failed(Text)
 
 claim never uses files except [run]
 
-// Analyzers write comments in all sorts of encodings, so a file needn't be valid UTF-8. A CR by
-// itself has to end a line too, or a comment would hide the values after it.
+// Unicode's line breaks, apart from LF. Each has to end a line, or a comment would hide the values
+// after it. CR LF is first, so that it counts as one.
+const line_breaks: List<Text> = ["\r\n", "\r", "\u{b}", "\u{c}", "\u{85}", "\u{2028}", "\u{2029}"]
+
+// Analyzers write comments in all sorts of encodings, so a file needn't be valid UTF-8.
 fn decode(contents: [u8]) -> Text {
-  contents.utf8_lossy().trim_prefix("\u{feff}").replace("\r\n", "\n").replace("\r", "\n")
+  var text: Text = contents.utf8_lossy().trim_prefix("\u{feff}")
+  for line_break in line_breaks { text = text.replace(line_break, "\n") }
+  text
 }
 
 fn load<T: Owned>(path: Path, name: Str, parse: fn(Str) -> T fails LineError) -> T {
