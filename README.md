@@ -38,18 +38,20 @@ For any sweep, band and stock list that have been read, at any reference impedan
 - A run that succeeds prints a report that names that pair, in order, or says that there's none. Its
   worst reflections are those that the pair was judged by, rounded to three places, and each comes
   with a frequency in the band where it occurs.
-- The chart is only saved after a check that `--out` is neither input, and nothing else is saved.
+- A run that succeeds has written its output once, to `--out` if that's given. No other file is
+  written, and `--out` is first checked to be neither input.
 
 The proofs are about runs that don't panic, and they stop at three places:
-- **The files.** They start from what the readers return. Of those, it's only proved that a sweep is
-  in order of frequency, and isn't empty.
+- **The input.** They start from what the readers of the files and the command line return. Of those,
+  it's only proved that a sweep is in order of frequency, and isn't empty.
 - **The physics.** They're about the reflections that the program computes, and not the formulas.
-- **The output.** They don't cover how a value or a frequency is spelled, the SWR, the return loss or
-  the warnings. The chart is proved to be given the same result as the report, but not to show it.
+- **The output.** They don't cover how a value or a frequency is spelled, the band's line, the SWR,
+  the return loss, the reason given for offering no pair, or the warnings. The chart is proved to be
+  given the same result as the report, but not to show it, or to be what's written.
 
 ## What's only tested
 - The circuit's formulas and the arcs, against a separate model and a textbook's example.
-- Reading the two files and the band, and printing each value without rounding.
+- Reading the two files and the options, and printing each value without rounding.
 - Whole runs, against that model, with reference impedances from 1 to 320 ohms. The report's figures,
   both sweeps, the arcs, the grid's labels and the panel are read back from what the command prints.
 - That the lines of the drawn grid stay 6 pixels from their neighbors, and end on a crossing line.

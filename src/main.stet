@@ -76,6 +76,11 @@ fn run(options: Options) {
 
   claim if succeeds { io.print_error called }
 
+  // There's one output, which goes where the user asked, and a run fails if it can't be written.
+  claim io.save_or_print.calls.size <= 1
+  claim before io.save_or_print(out, _) { identical(out, options.out?.path()) }
+  claim if succeeds { io.save_or_print returned _ }
+
   // The chart is only saved once its file is known to be neither input.
   claim never uses files except [files.read, io.save_or_print]
   claim before io.save_or_print(out, _) {
