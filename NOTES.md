@@ -1,10 +1,14 @@
 # Notes
 
 ## Open questions about the spec
-- **How much better is "improves"?** A pair has to lower the worst reflection by more than 0.001, the last digit that's printed. With no margin, rounding alone could recommend two parts that cancel each other.
+- **How much better is "improves"?** A pair has to lower the worst reflection by more than 0.001, the last digit that's printed. With no margin, rounding alone could recommend two parts that cancel each other. The cost falls on very short antennas: for 2 − j2000 ohms at 3.5 MHz, 1 pF and 68 µH would take the SWR from 40,025 to 1,953, and aren't offered. A margin on the power delivered would offer them.
 - **Are the parts ideal?** The spec gives a part nothing but its value, so they're taken to have no loss, tolerance or self-resonance.
-- **May a single part be offered?** The spec says pairs, so it never is, even where it would beat every pair.
+- **May a single part be offered?** The spec says pairs, so it never is, even where it would beat every pair. With only 150 nH in stock, 50 − j94 ohms at 100 MHz gets a pair that reflects 0.256, where one coil would reflect almost nothing.
 - **May a pair use one value twice?** Yes. The stock list gives values, and not counts.
+- **Should a measurement at 0 Hz be allowed?** A simulated sweep may start there. The whole file is refused, with the line's number, even if the band is far away. The alternative is to skip that line with a warning.
+- **Should a last line with no line end get a warning?** It's read as it is, since hand-written files often end that way. So a sweep that's cut off inside its last number can give a wrong figure, with no warning.
+- **Should one noisy reading stop the search?** A single reflection of 1.001 in the band means that no pair is offered, since none could bring it below 1. The alternative is to match the rest of the band.
+- **Should a thinly measured band get a warning?** If it lies inside the sweep, it gets none, even with just one measurement. The report only gives the count.
 
 ## Rules that must always hold
 1. I'm only told to fit values that are on my stock list, and they're printed without rounding.

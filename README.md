@@ -14,7 +14,8 @@ Without `--out`, the SVG goes to standard output. The report always goes to stan
     From the antenna, fit 5.6 nH in series, then 5.6 pF in parallel.
 
 - **The sweep** is a one-port Touchstone file (.s1p, version 1), with S, Z or Y data as RI, MA or DB.
-  Its reference impedance is the chart's center.
+  Its reference impedance is the chart's center. Z and Y data are relative to it, so with `R 50`,
+  25 ohms is written as 0.5.
 - **The stock list** has values such as `4.7nH` or `10 pF`, with commas or line ends between them.
   The prefixes are f, p, n, u (or µ) and m, and `#` starts a comment.
 - **The band** is written as `850-886MHz` or `900MHz-1.1GHz`.
