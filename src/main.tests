@@ -3,6 +3,7 @@ import unicode
 import server/scenarios { CommandResult, read_file, run_command, write_file }
 import ./chart_model
 import ./run_model { Job, SomeJob }
+import ./svg_reader
 
 // This antenna is 25 ohms at 100 MHz, with some reactance on either side.
 const whip =
@@ -27,6 +28,7 @@ test "the report gives the pair, and the worst reflection before and after" with
       Bare:    worst reflection 0.334 at 99 MHz (SWR 2.00, return loss 9.5 dB)
       Matched: worst reflection 0.057 at 99 MHz (SWR 1.12, return loss 24.9 dB)
       From the antenna, fit 39 nH in series, then 33 pF in parallel.
+      Warning: Only 3 frequencies were measured in the band, so sweep it more finely.
 
       """
   })
@@ -41,6 +43,7 @@ test "the report says when no pair helps, and warns of a band past the sweep" wi
       "Bare:    worst reflection 0.000 at 100 MHz (SWR 1.00, return loss ∞ dB)",
       "No pair in stock lowers the worst reflection by more than 0.001.",
       "Warning: The band reaches past the sweep, so only 100 MHz - 100 MHz was judged.",
+      "Warning: Only 1 frequency was measured in the band, so sweep it more finely.",
     ]
   })
 }
@@ -54,7 +57,47 @@ test "the report warns of a reflection above 1" with scenarios {
       "Bare:    worst reflection 1.020 at 100 MHz (SWR ∞, return loss -0.2 dB)",
       "No pair can help, since the antenna reflects all its power somewhere in the band.",
       "Warning: The reflection is above 1 in 1 measurement, so check the calibration.",
+      "Warning: Only 2 frequencies were measured in the band, so sweep it more finely.",
     ]
+  })
+}
+
+// Runs the command on these measurements, with a small stock for 868 MHz, and saves chart.svg.
+fn run_on(measurements: Str, band: Str) -> CommandResult {
+  write_file("a.s1p", "# MHz S RI R 50\n{measurements}")
+  write_file("stock.txt", "5.6nH, 10nH, 3.3pF, 5.6pF\n")
+  run_command("a.s1p --stock stock.txt --band {band} --out chart.svg")
+}
+
+// Checks that the run succeeded with this report, and that the chart's panel has its warnings.
+fn expect_report(result: CommandResult, report: Str) {
+  expect result == CommandResult { stderr: "{report}\n" }
+  picture = svg_reader.read(read_file("chart.svg") else panic("the chart was saved"))
+  expect picture.panel_texts("warning").join(" ")
+    == report.lines().filter_map(line => line.strip_prefix("Warning: ")).join(" ")
+}
+
+test "a pair that was judged on one frequency of a wide band comes with a warning" with scenarios {
+  with_tool(() => {
+    expect_report(run_on("800 0.5 -0.5\n865 0.3 -0.4\n950 -0.2 -0.5\n", "801-949MHz"), """
+      Band:    801 MHz - 949 MHz, 1 measurement
+      Bare:    worst reflection 0.500 at 865 MHz (SWR 3.00, return loss 6.0 dB)
+      Matched: worst reflection 0.049 at 865 MHz (SWR 1.10, return loss 26.3 dB)
+      From the antenna, fit 10 nH in parallel, then 3.3 pF in series.
+      Warning: Only 1 frequency was measured in the band, so sweep it more finely.
+      """)
+  })
+}
+
+test "a thinly measured band is warned of when no pair is offered" with scenarios {
+  with_tool(() => {
+    measurements = "850 0.01 0.01\n860 0.01 0\n860 0.012 0\n870 0 0.01\n880 -0.02 0\n890 -0.05 0\n"
+    expect_report(run_on(measurements, "850-880MHz"), """
+      Band:    850 MHz - 880 MHz, 5 measurements
+      Bare:    worst reflection 0.020 at 880 MHz (SWR 1.04, return loss 34.0 dB)
+      No pair in stock lowers the worst reflection by more than 0.001.
+      Warning: Only 4 frequencies were measured in the band, so sweep it more finely.
+      """)
   })
 }
 
@@ -95,7 +138,7 @@ test "a comment ends with its line, whichever way the lines end" with scenarios 
 test "a line separator after a comment doesn't hide the coils" with scenarios {
   with_tool(() => {
     write_file("pasted", "# Coils\u{2028}39nH\n# Capacitors\n33pF\n")
-    expect run_command("whip -s pasted -b 99-101MHz").stderr.lines().last()
+    expect run_command("whip -s pasted -b 99-101MHz").stderr.lines()[3]
       == "From the antenna, fit 39 nH in series, then 33 pF in parallel."
   })
 }

@@ -144,6 +144,20 @@ pub fn Study.advice(self) -> Text {
   }
 }
 
+// A band that was measured at fewer frequencies than this may be much worse between them.
+const enough_frequencies = 5
+
+// Returns the different frequencies that were measured in the band, or none if there are enough.
+fn Study.few_frequencies(self) -> List<Quantity>? {
+  var found = List<Quantity>()
+  for sample in @in_band {
+    found.push_unique(sample.hertz)
+    if found.size == enough_frequencies { return none }
+  }
+
+  found
+}
+
 // Returns the reasons to doubt the result.
 pub fn Study.warnings(self) -> List<Text> {
   var found = List<Text>()
@@ -157,6 +171,11 @@ pub fn Study.warnings(self) -> List<Text> {
   if active > 0 {
     count = active.with_noun("measurement", "measurements")
     found.push("The reflection is above 1 in {count}, so check the calibration.")
+  }
+
+  if @band.low < @band.high and @few_frequencies() is some(frequencies) {
+    count = frequencies.size.with_noun("frequency was", "frequencies were")
+    found.push("Only {count} measured in the band, so sweep it more finely.")
   }
 
   found

@@ -14,12 +14,36 @@ test "the arcs' frequency depends only on the measurements in the band" {
     == 106e6
 }
 
-test "a band is warned of only if it reaches past the sweep" {
+test "a band is said to reach past the sweep only if it does" {
   expect study_of(uneven, each("10-900MHz", "99-111MHz")).warnings().is_empty()
-  expect study_of(uneven, "9-105MHz").warnings()
-    == ["The band reaches past the sweep, so only 10 MHz - 102 MHz was judged."]
-  expect study_of(uneven, "105-901MHz").warnings()
-    == ["The band reaches past the sweep, so only 106 MHz - 900 MHz was judged."]
+  expect study_of(uneven, "9-105MHz").warnings() == [
+    "The band reaches past the sweep, so only 10 MHz - 102 MHz was judged.",
+    "Only 4 frequencies were measured in the band, so sweep it more finely.",
+  ]
+  expect study_of(uneven, "105-901MHz").warnings() == [
+    "The band reaches past the sweep, so only 106 MHz - 900 MHz was judged.",
+    "Only 3 frequencies were measured in the band, so sweep it more finely.",
+  ]
+}
+
+test "a band with fewer than five frequencies is warned of, unless it has no width" {
+  (band, count) = each(
+    ("99-100MHz", "1 frequency was"),
+    ("100-101MHz", "2 frequencies were"),
+    ("100-102MHz", "3 frequencies were"),
+    ("11-109MHz", "4 frequencies were"),
+  )
+
+  expect study_of(uneven, band).warnings()
+    == ["Only {count} measured in the band, so sweep it more finely."]
+  expect study_of(uneven, each("100-110MHz", "10-110MHz", "100-100MHz")).warnings().is_empty()
+}
+
+test "a repeated frequency doesn't make up for a thinly measured band" {
+  found = study_of("100 0 0\n101 0 0\n1e2 0.1 0\n101 0 0\n100.0 0 0\n101 0 0", "100-101MHz")
+  expect found.band_text() == "100 MHz - 101 MHz, 6 measurements"
+  expect found.warnings()
+    == ["Only 2 frequencies were measured in the band, so sweep it more finely."]
 }
 
 test "a reflection above 1 outside the band is warned of, and a pair is still offered" {
