@@ -101,6 +101,67 @@ test "a thinly measured band is warned of when no pair is offered" with scenario
   })
 }
 
+const five_steps =
+  "850 0.34 -0.42\n860 0.30 -0.40\n870 0.26 -0.39\n880 0.22 -0.38\n890 0.18 -0.38\n"
+
+test "a sweep that starts at 0 Hz is matched, with a warning" with scenarios {
+  with_tool(() => {
+    expect_report(run_on("0 1 0\n{five_steps}", "850-890MHz"), """
+      Band:    850 MHz - 890 MHz, 5 measurements
+      Bare:    worst reflection 0.540 at 850 MHz (SWR 3.35, return loss 5.3 dB)
+      Matched: worst reflection 0.124 at 890 MHz (SWR 1.28, return loss 18.1 dB)
+      From the antenna, fit 10 nH in parallel, then 3.3 pF in series.
+      Warning: Skipped 1 measurement at 0 Hz.
+      """)
+  })
+}
+
+test "measurements at 0 Hz get one warning, and count in no other" with scenarios {
+  with_tool(() => {
+    measurements = "0.000E+09 1.5 0\n" + five_steps.replace("870 ", "-0.0 1e30 0\n870 ")
+    expect_report(run_on(measurements, "860-860MHz"), """
+      Band:    860 MHz - 860 MHz, 1 measurement
+      Bare:    worst reflection 0.500 at 860 MHz (SWR 3.00, return loss 6.0 dB)
+      Matched: worst reflection 0.044 at 860 MHz (SWR 1.09, return loss 27.1 dB)
+      From the antenna, fit 10 nH in parallel, then 3.3 pF in series.
+      Warning: Skipped 2 measurements at 0 Hz.
+      """)
+  })
+}
+
+test "all four warnings come in order" with scenarios {
+  with_tool(() => {
+    expect_report(
+      run_on("0 1.2 0\n850 0.34 -0.42\n860 0.30 -0.40\n950 1.01 0.1\n", "840-865MHz"),
+      """
+        Band:    840 MHz - 865 MHz, 2 measurements
+        Bare:    worst reflection 0.540 at 850 MHz (SWR 3.35, return loss 5.3 dB)
+        Matched: worst reflection 0.100 at 850 MHz (SWR 1.22, return loss 20.0 dB)
+        From the antenna, fit 10 nH in parallel, then 3.3 pF in series.
+        Warning: The band reaches past the sweep, so only 850 MHz - 860 MHz was judged.
+        Warning: The reflection is above 1 in 1 measurement, so check the calibration.
+        Warning: Only 2 frequencies were measured in the band, so sweep it more finely.
+        Warning: Skipped 1 measurement at 0 Hz.
+        """,
+    )
+  })
+}
+
+test "a measurement at 0 Hz doesn't save a run that has to fail" with scenarios {
+  with_tool(() => {
+    expect run_on("0 1 0\n", "850-890MHz") == refusal(1, "a.s1p: there are no measurements")
+    expect run_on("0 1 0\n1e-999 1 0\n{five_steps}", "850-890MHz")
+      == refusal(1, "a.s1p:3: the frequency has to be a number from 1e-18 to 1e18 Hz")
+    expect run_on("0 1 0\n0 1 oops\n{five_steps}", "850-890MHz")
+      == refusal(1, "a.s1p:3: a measurement isn't a number")
+    expect run_on("0 1 0\n{five_steps}", "1-2MHz") == refusal(
+      1,
+      "nothing was measured in the band 1 MHz - 2 MHz; the sweep spans 850 MHz - 890 MHz",
+    )
+    expect run_on("0 1 0\n{five_steps}", "0-890MHz").exit_code == 2
+  })
+}
+
 // At some angles, a magnitude of 1 rounds to just below or above that.
 test "a magnitude of 1 is reported as total reflection, at any angle" with scenarios {
   with_tool(() => {
@@ -239,4 +300,48 @@ test "a match follows the file's reference impedance" with scenarios {
 
 test "any run follows the model" (job: SomeJob) with scenarios {
   with_tool(() => expect_model_followed(job.job()))
+}
+
+// A line at 0 Hz, and where it goes among the data.
+data SomeZero { place: u8, spelling: u8, values: (Finite, Finite) }
+type Finite = F64 where it.is_finite()  // Any other value isn't a number, and is refused.
+
+const zero_spellings: List<Text> = ["0", "-0.0", "0.000E+09", "+.0e-999"]
+
+fn with_zeros(sweep_file: Str, zeros: [SomeZero]) -> Text {
+  var lines: List<Text> = sweep_file.lines().map(line => "{line}")
+  for zero in zeros {
+    frequency = zero_spellings[Int(zero.spelling) % zero_spellings.size]
+    lines.insert(1 + Int(zero.place) % lines.size, "{frequency} {zero.values.0} {zero.values.1}")
+  }
+
+  lines.join("\n")
+}
+
+test "adding measurements at 0 Hz changes nothing but their warning" (
+  some_job: SomeJob,
+  first: SomeZero,
+  others: [SomeZero],
+) with scenarios {
+  job = some_job.job()
+  zeros = [first] + others
+  warning = "Skipped {zeros.size.with_noun("measurement")} at 0 Hz."
+
+  // The second band is thinly measured, and reaches below the sweep.
+  band = each(job.band_option(), "1-{job.loads[1].hertz}Hz")
+  with_tool(() => {
+    write_file("stock", job.stock_file())
+    write_file("antenna", job.sweep_file())
+    without = run_command("antenna -s stock -b {band}")
+    write_file("antenna", with_zeros(job.sweep_file(), zeros))
+    result = run_command("antenna -s stock -b {band}")
+    expect result.exit_code == 0 and result.stderr == "{without.stderr}Warning: {warning}\n"
+
+    // The warning ends the chart's description, and has one line of the SVG for the panel.
+    lines =
+      result.stdout.replace("\nWarning: {warning}</desc>", "</desc>").lines().map(line => "{line}")
+    expect lines.count(line => line.ends_with(">{warning}</text></g>")) == 1
+    expect lines.filter(line => not line.ends_with(">{warning}</text></g>")).join("\n") + "\n"
+      == without.stdout
+  })
 }

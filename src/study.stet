@@ -178,6 +178,11 @@ pub fn Study.warnings(self) -> List<Text> {
     found.push("Only {count} measured in the band, so sweep it more finely.")
   }
 
+  if @measured.skipped_at_zero > 0 {
+    count = @measured.skipped_at_zero.with_noun("measurement", "measurements")
+    found.push("Skipped {count} at 0 Hz.")
+  }
+
   found
 }
 

@@ -33,14 +33,14 @@ table Problem     | message: Str {
 // Like the range of a Quantity, this keeps later arithmetic from overflowing.
 const max_reflection = 1e18
 
-// Returns the samples in order of frequency. There's at least one.
+// Returns the samples in order of frequency, without any at 0 Hz. There's at least one.
 pub fn parse(text: Str) -> Sweep {
   claim if succeeds { not result.samples.is_empty() }
   claim if succeeds {
     every at in 1..result.samples.size { result.samples[at - 1].hertz <= result.samples[at].hertz }
   }
 
-  var options: Options? = none, samples = List<Sample>()
+  var options: Options? = none, samples = List<Sample>(), skipped_at_zero = 0
   for index, line in text.lines() {
     content = line.cut('!').0.trim()
     if content.is_empty() { continue }
@@ -50,8 +50,10 @@ pub fn parse(text: Str) -> Sweep {
       if content.strip_prefix("#") is some(words) {
         if options is not none { fail Problem.second_options }
         options = parse_options(words)
+      } else if parse_sample(content, options else fail Problem.no_options) is some(sample) {
+        samples.push(sample)
       } else {
-        samples.push(parse_sample(content, options else fail Problem.no_options))
+        skipped_at_zero += 1
       }
     } catch problem {
       fail line_error.at(index + 1, problem.message)
@@ -60,7 +62,7 @@ pub fn parse(text: Str) -> Sweep {
 
   if options is some(found) and not samples.is_empty() {
     samples.sort_by(sample => sample.hertz)
-    return Sweep { reference_ohms: found.reference_ohms, samples }
+    return Sweep { reference_ohms: found.reference_ohms, samples, skipped_at_zero }
   }
 
   fail line_error.whole_file("there are no measurements")
@@ -96,11 +98,14 @@ fn parse_options(line: Str) -> Options {
   options
 }
 
-fn parse_sample(line: Str, options: Options) -> Sample {
+// Returns none for a measurement at 0 Hz, whatever its two numbers are.
+fn parse_sample(line: Str, options: Options) -> Sample? {
   [frequency, first_text, second_text] = line.words().list() else fail Problem.bad_columns
-  hertz = units.parse_scaled(frequency, options.frequency_power) else fail Problem.bad_frequency
+  scaled = units.parse_scaled(frequency, options.frequency_power)
+  if scaled is none and not units.is_exactly_zero(frequency) { fail Problem.bad_frequency }
   first = first_text.to_float() else fail Problem.bad_number
   second = second_text.to_float() else fail Problem.bad_number
+  hertz = try scaled
 
   value = match options.notation {
     :ri => Complex { re: first, im: second }

@@ -54,6 +54,13 @@ test "samples are sorted, and a repeated frequency keeps both" {
     == [(1.0, 0.1), (1.0, 0.2), (2.0, 0.0), (3.0, 0.0)]
 }
 
+test "a measurement at 0 Hz is counted and left out, whatever its values are" {
+  (options, values) =
+    each(("RI", "1 0"), ("MA", "-12.5 30"), ("Z RI", "-1 0"), ("DB", "9000 0"), ("RI", "1e300 0"))
+  found = parse("# {options}\n0 {values}\n2 0.5 0\n-0.0 {values} ! again\n1 0 0\n0.0E+09 {values}")
+  expect found == Sweep { ..parse("# {options}\n2 0.5 0\n1 0 0"), skipped_at_zero: 3 }
+}
+
 fn refusal(text: Str) -> LineError? {
   _ = parse(text) catch error { return error }
   none
@@ -71,10 +78,18 @@ test "a file that can't be understood is refused at the line at fault" {
   expect is_refused(each("# MHz GHz", "# RI MA", "# S Z", "# R 50 R 75"), 1, :repeated_option)
   expect is_refused(each("# R", "# R 0", "# R -50", "# R MHz"), 1, :bad_reference)
   expect is_refused(each("#\n1 0", "#\n1 0 0 1 0 1 0 0 0"), 2, :bad_columns)
-  expect is_refused(each("#\n0 0 0", "#\n-1 0 0", "#\n1e10 0 0"), 2, :bad_frequency)
+  expect is_refused(each("#\n1e-999 0 0", "#\n-1 0 0", "#\n1e10 0 0"), 2, :bad_frequency)
   expect is_refused(each("#\n1 nan 0", "#\n1 0 1e999", "#\n1 0,5 0"), 2, :bad_number)
   expect is_refused("# MA\n1 -12.5 30", 2, :negative_size)
   expect is_refused(each("# Z RI\n1 -1 0", "# DB\n1 9000 0", "#\n1 1e19 0"), 2, :huge_reflection)
 }
 
-expect refusal(each("", "! empty", "# MHz")) == line_error.whole_file("there are no measurements")
+test "a line at 0 Hz still has to follow the option line, and have two numbers" {
+  expect is_refused("0 1 0\n#\n1 0 0", 1, :no_options)
+  expect is_refused("#\n0 1 0\n#\n1 0 0", 3, :second_options)
+  expect is_refused("#\n1 0 0\n{each("0", "0 1", "0 1 0 0")}", 3, :bad_columns)
+  expect is_refused("#\n1 0 0\n{each("0 1 oops", "0 nan 0", "0 1e999 0")}", 3, :bad_number)
+}
+
+expect refusal(each("", "! empty", "# MHz", "# MHz\n0 1 0"))
+  == line_error.whole_file("there are no measurements")

@@ -13,6 +13,12 @@ pub fn parse_scaled(number: Str, power: i8) -> Quantity? {
   Quantity.of(try "{digits}e{Int(exponent) + power}".to_float())
 }
 
+// Goes by the digits, since a number such as 1e-999 rounds to zero without being zero.
+pub fn is_exactly_zero(number: Str) -> Bool {
+  lower = number.lower_ascii()
+  number.to_float() is not none and not lower.cut('e').0.bytes.any(byte => byte is '1'..='9')
+}
+
 // Splits text such as "4.7 nH" into its number and the unit after it. Either may be empty.
 pub fn split_unit(text: Str) -> (Str, Str) {
   trimmed = text.trim()

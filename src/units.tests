@@ -6,6 +6,11 @@ expect parse_scaled(each("", "0", "-1", "1e", "e3", "1e3e3", "nan", "inf", "1e19
 
 expect parse_scaled("1e9223372036854775807", 9) is none
 
+expect is_exactly_zero(each("0", "-0.0", "+00", ".0", "0.", "0.000E+09", "0e-5", "0e99999999999"))
+
+expect not is_exactly_zero(each("1", "-1", "0.09", "1e-999", "-1E-999", "0.{"0".repeat(400)}1"))
+expect not is_exactly_zero(each("", "-", ".", "e0", "0e", "0.0.0", "0,0", "0Hz", "nan"))
+
 test "a frequency is the same in every unit" (kilohertz: u32) {
   whole = Int(kilohertz) + 1
   in_gigahertz = "{whole / 1_000_000}.{(whole % 1_000_000).zero_pad(6)}"
