@@ -1,4 +1,5 @@
 import ./band { Band }
+import ./run_model { between }
 import ./stock
 import ./svg_reader
 import ./touchstone
@@ -50,6 +51,46 @@ test "the panel has room for a pair and both warnings" {
     and svg.contains("calibration.<")
   tops = svg.split_text("translate(955,")[1..].map(rest => svg_reader.number(rest.cut(')').0))
   expect tops.all(top => top + 21.0 <= F64(height))
+}
+
+// Every number has as many digits as it can, so each paragraph takes as many lines as it ever does.
+fn tallest_chart() -> Text {
+  in_band = "100.00000000000003 -0.25 0\n100.99999999999999 -0.25 0\n".repeat(5000)
+  measured = touchstone.parse("# MHz RI R 50.000000000000014\n0 1 0\n{in_band}110 2 0")
+  band = Band.read("100.00000000000001-101.00000000000001MHz") else panic("that's a band")
+  parts = stock.parse("39.000000000000014nH, 27.000000000000014pF")
+  draw(Study.of(measured, band, parts) else panic("the band has samples"))
+}
+
+// Returns the baseline and the text of each line of the warnings.
+fn warning_lines(svg: Str) -> List<(F64, Text)> {
+  blocks = svg.split_text("translate(955,")[1..].filter(block => block.contains("class='warning'"))
+  blocks.map(block => {
+    (top, baseline) = (block.cut(')').0, between(block, " y='", "'"))
+    (
+      svg_reader.number(top) + svg_reader.number(baseline),
+      "{between(block, "y='{baseline}'>", "<")}",
+    )
+  })
+}
+
+test "four warnings are set apart, and stay inside the picture below the tallest panel" {
+  svg = tallest_chart()
+  picture = svg_reader.read(svg)
+  expect svg.contains("<polyline")
+  expect picture.panel_texts("quiet").size == 3 + 2
+  expect picture.panel_texts("strong").find("Worst in band") == 3
+
+  // The font is 15 pixels high, and its descenders reach 4 below the baseline.
+  lines = warning_lines(svg)
+  expect lines.size == 3 + 2 + 2 + 1
+  expect lines.all(
+    ((baseline, _)) => baseline + 4.0 <= svg_reader.number(picture.shapes[0].get("height"))
+  )
+  for at in 1..lines.size {
+    step = lines[at].0 - lines[at - 1].0
+    expect if lines[at - 1].1.ends_with(".") { step >= 25.0 } else { 17.0 <= step <= 19.0 }
+  }
 }
 
 fn are_tags_balanced(svg: Str) -> Bool {

@@ -11,6 +11,10 @@ const top = 50
 const line_height = 21
 const section_gap = 22
 
+// A warning's lines are closer than the others, so that four warnings fit with gaps between them.
+const warning_line_height = 18
+const warning_gap = 8
+
 // The viewer picks the font, so this leaves room for a wide one.
 const line_characters = 42.0
 
@@ -24,10 +28,15 @@ fn Column.add(edit self, height: Int, block: Html) {
 
 fn Column.add_gap(edit self) { @bottom += section_gap }
 
-fn Column.add_paragraph(edit self, class: Str, text: Str) {
+fn Column.add_paragraph(edit self, class: Str, text: Str, spacing: Int = line_height) {
   for line in wrapping.at_spaces(text, line_characters, word => F64(word.char_count())) {
-    @add(line_height, "<text class='{class}' y='15'>{line}</text>")
+    @add(spacing, "<text class='{class}' y='15'>{line}</text>")
   }
+}
+
+fn Column.add_warning(edit self, warning: Str) {
+  @add_paragraph("warning", warning, warning_line_height)
+  @bottom += warning_gap
 }
 
 fn Column.add_row(edit self, class: Str, label: Str, bare: Str, matched: Str?) {
@@ -86,6 +95,6 @@ pub fn draw(found: Study) -> List<Html> {
   column.add_gap()
   column.add_key(found)
   column.add_gap()
-  for warning in found.warnings() { column.add_paragraph("warning", warning) }
+  for warning in found.warnings() { column.add_warning(warning) }
   take column.blocks
 }
