@@ -132,3 +132,29 @@ test "a chart has finite numbers at the ends of every range" {
   expect are_tags_balanced(svg)
   expect not svg.lower_ascii().contains("nan") and not svg.lower_ascii().contains("inf")
 }
+
+// There are few frequencies to choose from, so that they repeat, and fall on the band's edges.
+test "the panel and the report warn of exactly the thinly measured bands" (
+  steps: [u8],
+  edges: (u8, u8),
+) {
+  (low, high) = (100 - Int(edges.0) % 5, 100 + Int(edges.1) % 5)
+  megahertz = [100] + steps.map(step => 95 + Int(step) % 11)
+  measured = touchstone.parse(
+    "# MHz RI\n94 0 0\n" + megahertz.map(at => "{at} -0.25 0\n").join("") + "106 0 0"
+  )
+  band = Band.read("{low}-{high}MHz") else panic("that's a band")
+  found = Study.of(measured, band, stock.parse(each("39nH, 27pF", "1H")))
+    else panic("the band has samples")
+
+  count = Set.of(megahertz.filter(at => low <= at <= high)).size
+  subject = if count == 1 { "1 frequency was" } else { "{count} frequencies were" }
+  expected = if low == high or count > 4 {
+    ""
+  } else {
+    "Only {subject} measured in the band, so sweep it more finely."
+  }
+
+  expect (found.report().cut_text("\nWarning: ").1 else "") == expected
+  expect svg_reader.read(draw(found)).panel_texts("warning").join(" ") == expected
+}

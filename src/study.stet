@@ -147,12 +147,29 @@ pub fn Study.advice(self) -> Text {
 // A band that was measured at fewer frequencies than this may be much worse between them.
 const enough_frequencies = 5
 
-// Returns the different frequencies that were measured in the band, or none if there are enough.
-fn Study.few_frequencies(self) -> List<Quantity>? {
+// Returns the different frequencies that were measured in the band, stopping once there are enough.
+fn Study.first_frequencies(self) -> List<Quantity> {
+  claim result.all_distinct(hertz => hertz)
+  claim every hertz in result {
+    @band.low <= hertz <= @band.high and any sample in @measured.samples { sample.hertz == hertz }
+  }
+
+  // A list of fewer than five leaves none out.
+  claim result.size >= 5 or every sample in @measured.samples {
+    if @band.low <= sample.hertz <= @band.high { result.has(sample.hertz) }
+  }
+
   var found = List<Quantity>()
-  for sample in @in_band {
+  for at, sample in @in_band {
+    invariant found.all_distinct(hertz => hertz)
+    invariant every hertz in found {
+      any taken in @in_band { taken.hertz == hertz }
+    }
+
+    invariant every earlier in @in_band[..at] { found.has(earlier.hertz) }
+
     found.push_unique(sample.hertz)
-    if found.size == enough_frequencies { return none }
+    if found.size == enough_frequencies { break }
   }
 
   found
@@ -160,6 +177,15 @@ fn Study.few_frequencies(self) -> List<Quantity>? {
 
 // Returns the reasons to doubt the result.
 pub fn Study.warnings(self) -> List<Text> {
+  spec different = @first_frequencies().size
+
+  // A band that has any width is never judged on fewer than five frequencies without a warning.
+  claim if @band.low < @band.high and different < 5 {
+    result.has(
+      "Only {different.with_noun("frequency was", "frequencies were")} measured in the band, so sweep it more finely."
+    )
+  }
+
   var found = List<Text>()
   swept = spanning(@measured.samples)
   if @band.low < swept.low or @band.high > swept.high {
@@ -173,8 +199,9 @@ pub fn Study.warnings(self) -> List<Text> {
     found.push("The reflection is above 1 in {count}, so check the calibration.")
   }
 
-  if @band.low < @band.high and @few_frequencies() is some(frequencies) {
-    count = frequencies.size.with_noun("frequency was", "frequencies were")
+  frequencies = @first_frequencies().size
+  if @band.low < @band.high and frequencies < enough_frequencies {
+    count = frequencies.with_noun("frequency was", "frequencies were")
     found.push("Only {count} measured in the band, so sweep it more finely.")
   }
 
@@ -194,6 +221,9 @@ pub fn Study.report(self) -> Text {
   } else {
     result.starts_with("{head}{@advice()}")
   }
+
+  // The report ends with all the warnings, each on its own line.
+  claim result.ends_with(@warnings().map(warning => "\nWarning: {warning}").join(""))
 
   var text = "Band:    {@band_text()}\nBare:    {@worst(none)}\n"
   if @pair() is some(pair) { text.add("Matched: {@worst(pair)}\n") }
