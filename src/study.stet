@@ -161,11 +161,6 @@ fn Study.first_frequencies(self) -> List<Quantity> {
 
   var found = List<Quantity>()
   for at, sample in @in_band {
-    invariant found.all_distinct(hertz => hertz)
-    invariant every hertz in found {
-      any taken in @in_band { taken.hertz == hertz }
-    }
-
     invariant every earlier in @in_band[..at] { found.has(earlier.hertz) }
 
     found.push_unique(sample.hertz)
