@@ -15,7 +15,8 @@ Without `--out`, the SVG goes to standard output. The report always goes to stan
 
 - **The sweep** is a one-port Touchstone file (.s1p, version 1), with S, Z or Y data as RI, MA or DB.
   Its reference impedance is the chart's center. Z and Y data are relative to it, so with `R 50`,
-  25 ohms is written as 0.5.
+  25 ohms is written as 0.5. Measurements at 0 Hz are skipped. The last line needs no line end, so a
+  sweep that's cut off inside its last number can't be told from a whole one.
 - **The stock list** has values such as `4.7nH` or `10 pF`, with commas or line ends between them.
   The prefixes are f, p, n, u (or µ) and m, and `#` starts a comment.
 - **The band** is written as `850-886MHz` or `900MHz-1.1GHz`.
@@ -23,6 +24,10 @@ Without `--out`, the SVG goes to standard output. The report always goes to stan
 Every two values are tried in both orders, with each in series or in parallel. The parts are taken
 to be ideal, so measure again once they're fitted. If no pair helps, the report says so, and the
 chart shows the bare sweep.
+
+The report and the chart both warn of a band that reaches past the sweep, a reflection above 1, a
+band that has some width but fewer than five different measured frequencies, and measurements that
+were skipped at 0 Hz. A warning doesn't change the exit code.
 
 The exit code is 0 if a chart was made, with or without a pair. It's 1 for a fault in a file or a
 band with no measurements, 2 for a wrong option or a file that can't be read, and 3 if the chart
@@ -39,6 +44,8 @@ For any sweep, band and stock list that have been read, at any reference impedan
 - A run that succeeds prints a report that names that pair, in order, or says that there's none. Its
   worst reflections are those that the pair was judged by, rounded to three places, and each comes
   with a frequency in the band where it occurs.
+- If the band's edges differ, and it holds fewer than five different measured frequencies, that
+  report has a warning that says how many.
 - A run that succeeds has written its output once, to `--out` if that's given. No other file is
   written, and `--out` is first checked to be neither input.
 
@@ -47,8 +54,9 @@ The proofs are about runs that don't panic, and they stop at three places:
   it's only proved that a sweep is in order of frequency, and isn't empty.
 - **The physics.** They're about the reflections that the program computes, and not the formulas.
 - **The output.** They don't cover how a value or a frequency is spelled, the band's line, the SWR,
-  the return loss, the reason given for offering no pair, or the warnings. The chart is proved to be
-  given the same result as the report, but not to show it, or to be what's written.
+  the return loss, the reason given for offering no pair, or when any other warning is given. The
+  chart is proved to be given the same result as the report, but not to show it, or to be what's
+  written.
 
 ## What's only tested
 - The circuit's formulas and the arcs, against a separate model and a textbook's example.
@@ -56,7 +64,10 @@ The proofs are about runs that don't panic, and they stop at three places:
 - Whole runs, against that model, with reference impedances from 1 to 320 ohms. The report's figures,
   both sweeps, the arcs, the grid's labels and the panel are read back from what the command prints.
 - That the lines of the drawn grid stay 6 pixels from their neighbors, and end on a crossing line.
-- The warnings, how a tie is settled, the frequency of the arcs, and the drawing of the circuit.
+- That adding measurements at 0 Hz changes nothing in the report or the chart but their warning.
+- The other warnings, and that no other band is called thinly measured. That the panel shows each
+  warning, set apart, and has room for all four.
+- How a tie is settled, the frequency of the arcs, and the drawing of the circuit.
 - Size: 100,001 measurements with 1,000 parts, which take under a second. The search grows with the
   square of the stock list, and 10,000 parts took about 15 seconds when timed by hand.
 

@@ -21,3 +21,8 @@ grep -qF '100,001 measurements' report
 grep -qF 'Matched: worst reflection 0.000' report
 grep -qF 'fit 8.2 nH in series, then 3.3 pF in parallel' report
 [ "$(tail -n 1 chart.svg)" = '</svg>' ]
+
+# As many measurements again, all at 0 Hz, change nothing but the warning.
+awk '{ print } NR > 1 { print "0 -1 0" }' antenna.s1p > with_zeros.s1p
+"$PROGRAM" with_zeros.s1p --stock stock.txt --band 800MHz-1GHz --out chart.svg 2> second_report
+echo 'Warning: Skipped 100,001 measurements at 0 Hz.' | cat report - | cmp - second_report
