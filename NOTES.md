@@ -4,19 +4,28 @@
 None.
 
 ## Rules that must always hold
-1. I'm only told to fit values that are on my stock list, and they're printed without rounding.
-2. A pair is judged by its worst reflection at any measured frequency in my band. Both edges count, and nothing outside them does.
+1. I'm only told to fit parts that are on my stock list, and their values and tolerances are printed without rounding.
+2. A pair is judged by its worst reflection at any measured frequency in my band, with each part at either limit of its tolerance. Both edges count, and nothing outside them does.
 3. I'm never offered a pair that doesn't improve on my bare antenna.
-4. No other pair from my stock would do better, and if one would help, I'm offered one.
+4. No other pair from my stock has a better judged figure, and if one is sure to help, I'm offered one.
 5. The chart tells the truth: each part's arc follows its circle, and the two lead from the bare sweep to the matched one.
 6. Grid lines stop before they merge.
 7. A file that can't be understood is refused, and never guessed at.
 8. Adding measurements at 0 Hz to my sweep changes nothing in the report or the chart, apart from the warning that they were skipped.
 9. If my band has any width and was judged on fewer than five different frequencies, both the report and the chart tell me so.
+10. With my parts anywhere within their tolerances, no measured frequency in the band reflects more than the judged figure, which beats my bare antenna.
+11. With no tolerance above zero, the report and the chart are exactly as they were before parts had tolerances.
 
 ## Other rules
-- A pair has to lower the worst reflection by more than 0.001, even where less would help a very short antenna.
-- Parts are ideal, with no loss, tolerance or self-resonance.
+- A pair's judged figure has to be below the bare antenna's worst reflection by more than 0.001, even where less would help a very short antenna.
+- Parts are ideal apart from their tolerances, with no loss or self-resonance.
+- A part with no tolerance, or one of zero, is exact. An entry's own tolerance, even zero, outranks `--tolerance`, which takes only a percentage from 0 to below 100.
+- A part's limits are its marked value minus and plus its tolerance. An entry is refused with its line's number if a limit is outside the range for values, even by `--tolerance`, or if its tolerance is negative, unreadable or in the wrong unit.
+- One value listed with two tolerances is two different parts. The two parts of a pair vary independently, even when one entry is used twice.
+- `Matched:`, the arcs and the matched sweep are at the marked values. Unless both parts are exact, a `Limits:` line gives the judged figure, and says whether each part is `low`, `high` or `exact` there. A tie goes to the lowest frequency, and then to low before high, part 1 first.
+- The advice and the circuit name each tolerance, with no needless zeros. A percentage stays one, an amount takes its value's prefix, and an exact part shows none.
+- If no pair is offered, but one would be were every part exact, the advice says so.
+- With a `Limits:` line, the chart has a faint trace of the band for each combination of limits, and its own circle at the judged figure. The key names both, and the table has the judged figures. The circuit's labels don't overlap, and all four warnings still fit.
 - A single part is never offered, even where it would beat every pair. A pair may use one value twice.
 - If pairs tie, series comes before parallel, and then the value that's listed first. The part at the antenna is compared first. Rounding can decide between pairs that only tie on paper.
 - The arcs are drawn at the measurement nearest the middle of those in the band.
