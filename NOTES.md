@@ -21,6 +21,7 @@ None.
 - Parts are ideal apart from their tolerances, with no loss or self-resonance.
 - A part with no tolerance, or one of zero, is exact. An entry's own tolerance, even zero, outranks `--tolerance`, which takes only a percentage from 0 to below 100.
 - A part's limits are its marked value minus and plus its tolerance. An entry is refused with its line's number if a limit is outside the range for values, even by `--tolerance`, or if its tolerance is negative, unreadable or in the wrong unit.
+- A tolerance keeps every digit that it's written with. One that isn't zero, but is too small for a float, such as `1e-999%`, counts as unreadable.
 - One value listed with two tolerances is two different parts. The two parts of a pair vary independently, even when one entry is used twice.
 - `Matched:`, the arcs and the matched sweep are at the marked values. Unless both parts are exact, a `Limits:` line gives the judged figure, and says whether each part is `low`, `high` or `exact` there. A tie goes to the lowest frequency, and then to low before high, part 1 first.
 - The advice and the circuit name each tolerance, with no needless zeros. A percentage stays one, an amount takes its value's prefix, and an exact part shows none.

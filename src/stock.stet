@@ -1,5 +1,7 @@
 // The coils and capacitors that are in stock.
 import ./line_error
+import ./numeral { Numeral }
+import ./tolerance { Deviation, Tolerance }
 import ./units { Quantity }
 
 pub table Kind | unit: Str {
@@ -7,24 +9,34 @@ pub table Kind | unit: Str {
   capacitor    | "F"
 }
 
-// The value is in henries or farads.
-pub data Part { kind: Kind, value: Quantity }
+// The marked value is in henries or farads. A part with no tolerance is exact.
+pub data Part { kind: Kind, value: Quantity, tolerance: Tolerance? = none }
+
+pub fn Part.value_text(self) -> Text { units.format(@value, @kind.unit) }
 
 pub Part is Shown {
-  fn text(self) -> Text { units.format(@value, @kind.unit) }
+  fn text(self) -> Text {
+    if @tolerance is some(tolerance) { "{@value_text()} {tolerance.label}" } else { @value_text() }
+  }
 }
 
-// Reads values such as "4.7 nH" and "10pF", with commas or line ends between them. A # starts a
-// comment. Returns the parts in the order that they're listed, and there's at least one.
+// Each message follows the entry that's at fault.
+table Problem   | message: Str {
+  bad_value     | "isn't a value such as 4.7nH or 10pF, from 1e-18 to 1e18 H or F"
+  bad_tolerance | "needs a tolerance of 0 or more, as a percentage or in the part's own unit"
+  bad_limit     | "has a tolerance that takes it outside 1e-18 to 1e18 H or F"
+}
+
+// Reads entries such as "4.7 nH" and "10pF ±5%", with commas or line ends between them. A # starts
+// a comment. Returns the parts in the order that they're listed, and there's at least one.
 pub fn parse(text: Str) -> List<Part> {
   var parts = List<Part>()
   for index, line in text.lines() {
     for entry in line.cut('#').0.split(',') {
       if entry.is_blank() { continue }
-      part = parse_part(entry) else fail line_error.at(
-        index + 1,
-        "'{entry.trim()}' isn't a value such as 4.7nH or 10pF, from 1e-18 to 1e18 H or F",
-      )
+      part = parse_entry(entry) catch problem {
+        fail line_error.at(index + 1, "'{entry.trim()}' {problem.message}")
+      }
 
       parts.push(part)
     }
@@ -34,8 +46,25 @@ pub fn parse(text: Str) -> List<Part> {
   parts
 }
 
-fn parse_part(entry: Str) -> Part? {
-  (number, unit) = units.split_unit(entry)
+fn parse_entry(entry: Str) -> Part {
+  (value_text, tolerance_text) = entry.cut_text(if entry.contains("±") { "±" } else { "+/-" })
+  part = parse_value(value_text) else fail Problem.bad_value
+  written = tolerance_text else return part
+  deviation = parse_deviation(written, part.kind) else fail Problem.bad_tolerance
+  if deviation.is_zero() { return part }
+  tolerance = Tolerance.around(part.value, part.kind.unit, deviation) else fail Problem.bad_limit
+  Part { ..part, tolerance }
+}
+
+fn parse_deviation(text: Str, kind: Kind) -> Deviation? {
+  (digits, unit) = units.split_unit(text)
+  number = try Numeral.read(digits)
+  if unit == "%" { return :percent(number) }
+  :amount(number.scaled(try prefix_power(try unit.strip_suffix(kind.unit))))
+}
+
+fn parse_value(text: Str) -> Part? {
+  (number, unit) = units.split_unit(text)
   for kind in Kind.all {
     if unit.strip_suffix(kind.unit) is some(prefix) {
       return Part { kind, value: try units.parse_scaled(number, try prefix_power(prefix)) }

@@ -24,3 +24,80 @@ test "a part is printed with exactly its stocked value" (kind: Kind, digits: u32
   part = Part { kind, value }
   expect parse("{part}") == [part]
 }
+
+test "a tolerance is a percentage or an amount, after either sign, with or without spaces" {
+  space = each("", " ")
+  entry = "10 nH {each("±", "+/-")} {each("5 %", "0.5 nH", "500 pH")}"
+  [part] = parse(entry.replace(" ", space)) else panic("there's one entry")
+  expect part.value == 10e-9
+  expect part.tolerance is some(Tolerance { low, high, .. }) and low == 9.5e-9 and high == 10.5e-9
+}
+
+test "a tolerance is printed without rounding, and an amount takes its value's prefix" {
+  (entry, printed) = each(
+    ("1nH ±2.0%", "1 nH ±2%"),
+    ("1.8pF±100fF", "1.8 pF ±0.1 pF"),
+    ("0.5pF +/- 0.10pF", "500 fF ±100 fF"),
+    ("1000nH ±0.00001uH", "1 µH ±0.00001 µH"),
+    ("1pF ±1e-19F", "1 pF ±0.0000001 pF"),
+    ("1pF ±0.07%", "1 pF ±0.07%"),
+    ("1pF ±1.2345678901234567890123%", "1 pF ±1.2345678901234567890123%"),
+    ("1pF ±1e-20%", "1 pF ±0.00000000000000000001%"),
+  )
+
+  expect parse(entry).map(part => part.text()) == [printed]
+}
+
+expect parse("1pF ±{each("0%", "0.0 pF", "-0%", "0e9F")}") == parse("1pF")
+
+expect parse("2.2nH ±5%, 2.2nH, 2.2nH ±2%").map(part => part.text())
+  == ["2.2 nH ±5%", "2.2 nH", "2.2 nH ±2%"]
+
+test "a tolerance that's negative, unreadable or in the wrong unit is refused" {
+  tolerance = each(
+    "-5%",
+    "-1pH",
+    "-1e-999%",
+    "",
+    "%",
+    "5",
+    "0",
+    "five%",
+    "nan%",
+    "5%%",
+    "5% ±1%",
+    "5% +/-1%",
+    "1 2%",
+    "0.1pF",
+    "0pF",
+    "1MH",
+    "1n",
+    "1e-999%",
+  )
+  entry = "4.7nH ±{tolerance}"
+  expect parse("1nH\n{entry}") fails LineError { line_number: 2, message }
+    and message
+      == "'{entry}' needs a tolerance of 0 or more, as a percentage or in the part's own unit"
+}
+
+expect parse(each("±5%", "1nH 5%", "1nH +-5%", "1nH ±1,5%")) fails LineError { line_number: 1, .. }
+
+test "both limits have to be in the range for values, edges included" {
+  entry = each("0.5pF ±0.5pF", "1nH ±100%", "1nH ±2nH", "1pF ±0.9999991pF", "1e18H ±0.001%")
+  expect parse("1nH\n{entry}") fails LineError { line_number: 2, message }
+    and message == "'{entry}' has a tolerance that takes it outside 1e-18 to 1e18 H or F"
+
+  expect parse(each("1pF ±0.999999pF", "1pF ±99.9999%"))[0].tolerance?.low == 1e-18
+  expect parse("8e17H ±25%")[0].tolerance?.high == 1e18
+}
+
+test "a part with any tolerance reads back as it's printed" (kind: Kind, digits: u32, share: u16) {
+  value = "{Int(digits) + 1}e-13"
+  tolerance = each("{share}e-3%", "{(Int(digits) + 1) * share}e-18{kind.unit}")
+  [part] = parse("{value}{kind.unit} ±{tolerance}") else panic("there's one entry")
+  expect parse("{part}") == [part]
+  expect (part.tolerance?.low else part.value)
+    == F64.from_decimal((Int(digits) + 1) * (100_000 - Int(share)), -18)
+  expect (part.tolerance?.high else part.value)
+    == F64.from_decimal((Int(digits) + 1) * (100_000 + Int(share)), -18)
+}

@@ -41,13 +41,19 @@ pub fn frequency_power(unit: Str) -> i8? {
 const prefixes: List<Text> = ["a", "f", "p", "n", "µ", "m", "", "k", "M", "G", "T", "P", "E"]
 const smallest_prefix_power = -18
 
-// Prints every digit of the quantity, so that what's printed is the value that was read.
-pub fn format(quantity: Quantity, unit: Str) -> Text {
+// Returns the prefix that the quantity is printed with, and the power of ten that it stands for.
+pub fn prefix_of(quantity: Quantity) -> (Text, Int) {
   (digits, exponent) = quantity.decimal_digits() else panic("a quantity is finite")
   leading_power = exponent + "{digits}".size - 1
   prefix_index = (leading_power - smallest_prefix_power) / 3
-  shift = exponent - (smallest_prefix_power + 3 * prefix_index)
-  "{shift_point(digits, shift)} {prefixes[prefix_index]}{unit}"
+  (prefixes[prefix_index], smallest_prefix_power + 3 * prefix_index)
+}
+
+// Prints every digit of the quantity, so that what's printed is the value that was read.
+pub fn format(quantity: Quantity, unit: Str) -> Text {
+  (digits, exponent) = quantity.decimal_digits() else panic("a quantity is finite")
+  (prefix, power) = prefix_of(quantity)
+  "{shift_point(digits, exponent - power)} {prefix}{unit}"
 }
 
 // Writes `digits` times ten to the `shift`. That product has to be at least 1.
