@@ -4,6 +4,7 @@ import ./complex { Complex }
 import ./network { Element, Placement }
 import ./stock { Kind, Part }
 import ./sweep { Sample }
+import ./tolerance { Tolerance }
 
 pub data Load { hertz: F64, resistance: F64, reactance: F64 }
 
@@ -51,12 +52,51 @@ pub fn worst_reflection(loads: [Load], elements: [Element], reference_ohms: F64)
   worst
 }
 
-// Returns the lowest worst reflection that any two of these elements give.
+// Returns the element at each of its limits, with the word for that limit.
+fn at_limits(element: Element) -> List<(Text, Element)> {
+  tolerance = element.part.tolerance else return [("exact", element)]
+  [("low", with_value(element, tolerance.low)), ("high", with_value(element, tolerance.high))]
+}
+
+pub fn with_value(element: Element, value: F64) -> Element {
+  Element { placement: element.placement, part: Part { kind: element.part.kind, value } }
+}
+
+// Two exact elements, and the report's words for the limits that they're at.
+pub data Combination { words: Text, elements: List<Element> }
+
+pub fn combinations(first: Element, second: Element) -> List<Combination> {
+  var found = List<Combination>()
+  for (first_word, first_at) in at_limits(first) {
+    for (second_word, second_at) in at_limits(second) {
+      words = "part 1 {first_word}, part 2 {second_word}"
+      found.push(Combination { words, elements: [first_at, second_at] })
+    }
+  }
+
+  found
+}
+
+pub fn judged_reflection(
+  loads: [Load],
+  first: Element,
+  second: Element,
+  reference_ohms: F64,
+) -> F64 {
+  var worst = 0.0
+  for combination in combinations(first, second) {
+    worst = max(worst, worst_reflection(loads, combination.elements, reference_ohms))
+  }
+
+  worst
+}
+
+// Returns the lowest judged figure that any two of these elements give.
 pub fn best_reflection(loads: [Load], elements: [Element], reference_ohms: F64) -> F64 {
   var lowest = F64.infinity()
   for first in elements {
     for second in elements {
-      lowest = min(lowest, worst_reflection(loads, [first, second], reference_ohms))
+      lowest = min(lowest, judged_reflection(loads, first, second, reference_ohms))
     }
   }
 
@@ -78,6 +118,15 @@ pub fn SomeLoad.load(self) -> Load {
 pub fn SomePart.part(self) -> Part {
   step = if @kind is :coil { 0.5e-9 } else { 0.2e-12 }
   Part { kind: @kind, value: (1.0 + F64(@size)) * step }
+}
+
+// The tolerance is a whole percentage, and 0 makes the part exact.
+pub fn SomePart.within(self, percent: Int) -> Part {
+  part = @part()
+  if percent == 0 { return part }
+  reach = part.value * F64(percent) / 100.0
+  tolerance = Tolerance { low: part.value - reach, high: part.value + reach, label: "±{percent}%" }
+  Part { ..part, tolerance }
 }
 
 pub fn SomePart.placed(self, placement: Placement) -> Element {

@@ -1,5 +1,5 @@
 // Finds the pair of stocked parts that best matches an antenna across a band.
-import ./network { Element, Pair }
+import ./network { Corner, Element, Pair }
 import ./stock { Part }
 import ./sweep { Sample }
 import ./units { Quantity }
@@ -53,7 +53,7 @@ pub fn find_worst(pair: Pair?, samples: [Sample], ohms: Quantity) -> Size {
   worst
 }
 
-// What a pair, or the bare antenna, is judged by.
+// The worst reflection at the marked values, or that of the bare antenna.
 pub fn worst_mismatch(pair: Pair?, samples: [Sample], ohms: Quantity) -> F64 {
   require not samples.is_empty()
 
@@ -62,6 +62,47 @@ pub fn worst_mismatch(pair: Pair?, samples: [Sample], ohms: Quantity) -> F64 {
   claim any sample in samples { mismatch(pair, sample, ohms) == result }
 
   mismatch(pair, samples[find_worst(pair, samples, ohms)], ohms)
+}
+
+// A corner of a pair's tolerances, and the position of a sample.
+pub data Trial { corner: Corner, at: Size }
+
+// Returns the trial with the largest mismatch. If the samples are in order, a tie goes to the
+// lowest frequency, and then to the first corner.
+pub fn worst_trial(pair: Pair, samples: [Sample], ohms: Quantity) -> Trial {
+  require not samples.is_empty()
+
+  claim result.at < samples.size
+  claim every corner: Corner {
+    every sample in samples {
+      mismatch(pair.at(corner), sample, ohms)
+        <= mismatch(pair.at(result.corner), samples[result.at], ohms)
+    }
+  }
+
+  trials =
+    pair.corners().map(corner => Trial { corner, at: find_worst(pair.at(corner), samples, ohms) })
+  trials.max_by(trial => {
+    sample = samples[trial.at]
+    (mismatch(pair.at(trial.corner), sample, ohms), -sample.hertz)
+  }) else panic("a pair has a corner")
+}
+
+// What a pair is judged by, which is its worst reflection with each part at either limit.
+pub fn judged_mismatch(pair: Pair, samples: [Sample], ohms: Quantity) -> F64 {
+  require not samples.is_empty()
+
+  claim result >= 0.0
+  claim every corner: Corner {
+    every sample in samples { mismatch(pair.at(corner), sample, ohms) <= result }
+  }
+
+  claim any corner: Corner {
+    any sample in samples { mismatch(pair.at(corner), sample, ohms) == result }
+  }
+
+  worst = worst_trial(pair, samples, ohms)
+  mismatch(pair.at(worst.corner), samples[worst.at], ohms)
 }
 
 spec fn is_stocked(element: Element, parts: [Part]) -> Bool {
@@ -82,11 +123,14 @@ pub fn recommend(samples: [Sample], ohms: Quantity, parts: [Part]) -> Verdict {
 
   // An offered pair is in stock, improves on the bare antenna, and is as good as any other.
   claim if result is :fit(pair) { uses_stock(pair, parts) }
-  claim if result is :fit(pair) { worst_mismatch(pair, samples, ohms) < bare - min_improvement }
+  claim if result is :fit(pair) {
+    judged_mismatch(pair, samples, ohms) < bare - min_improvement
+  }
+
   claim if result is :fit(pair) {
     every other: Pair {
       if uses_stock(other, parts) {
-        worst_mismatch(other, samples, ohms) >= worst_mismatch(pair, samples, ohms)
+        judged_mismatch(other, samples, ohms) >= judged_mismatch(pair, samples, ohms)
       }
     }
   }
@@ -95,15 +139,18 @@ pub fn recommend(samples: [Sample], ohms: Quantity, parts: [Part]) -> Verdict {
   claim if result is :nothing_helps {
     every other: Pair {
       if uses_stock(other, parts) {
-        worst_mismatch(other, samples, ohms) >= bare - min_improvement
+        judged_mismatch(other, samples, ohms) >= bare - min_improvement
       }
     }
   }
 
   // Whatever the margin, no frequency ends up as bad as the bare antenna's worst, or reflects all.
   claim if result is :fit(pair) {
-    every sample in samples {
-      mismatch(pair, sample, ohms) < bare and mismatch(pair, sample, ohms) < 1.0
+    every corner: Corner {
+      every sample in samples {
+        mismatch(pair.at(corner), sample, ohms) < bare
+          and mismatch(pair.at(corner), sample, ohms) < 1.0
+      }
     }
   }
 
@@ -135,7 +182,7 @@ fn placed(parts: [Part]) -> List<Element> {
     + parts.map(part => Element { placement: :parallel, part })
 }
 
-// Returns the pair whose worst reflection is lowest, if that's below `limit`. A tie goes to the
+// Returns the pair whose judged figure is lowest, if that's below `limit`. A tie goes to the
 // pair that's tried first.
 fn best_pair(samples: [Sample], ohms: Quantity, elements: [Element], limit: F64) -> Pair? {
   require not samples.is_empty(), not limit.is_nan()
@@ -144,23 +191,23 @@ fn best_pair(samples: [Sample], ohms: Quantity, elements: [Element], limit: F64)
     is_listed(pair.first, elements) and is_listed(pair.second, elements)
   }
 
-  claim if result is some(pair) { worst_mismatch(pair, samples, ohms) < limit }
+  claim if result is some(pair) { judged_mismatch(pair, samples, ohms) < limit }
   claim every first in elements {
     every second in elements {
-      worst_mismatch(Pair { first, second }, samples, ohms)
-        >= if result is some(pair) { worst_mismatch(pair, samples, ohms) } else { limit }
+      judged_mismatch(Pair { first, second }, samples, ohms)
+        >= if result is some(pair) { judged_mismatch(pair, samples, ohms) } else { limit }
     }
   }
 
-  // The few samples that were the worst for earlier pairs rule out nearly every later pair, which
+  // The few trials that were the worst for earlier pairs rule out nearly every later pair, which
   // then needn't be tried across the whole band.
-  var best: Pair? = none, to_beat = limit, hardest = List<Size>()
+  var best: Pair? = none, to_beat = limit, hardest = List<Trial>()
   for row, first in elements {
     for column, second in elements {
       invariant if best is some(pair) {
         is_listed(pair.first, elements)
           and is_listed(pair.second, elements)
-          and to_beat == worst_mismatch(pair, samples, ohms)
+          and to_beat == judged_mismatch(pair, samples, ohms)
           and to_beat < limit
       } else {
         to_beat == limit
@@ -168,20 +215,22 @@ fn best_pair(samples: [Sample], ohms: Quantity, elements: [Element], limit: F64)
 
       invariant every a in elements[..row] {
         every b in elements {
-          worst_mismatch(Pair { first: a, second: b }, samples, ohms) >= to_beat
+          judged_mismatch(Pair { first: a, second: b }, samples, ohms) >= to_beat
         }
       }
 
       invariant every b in elements[..column] {
-        worst_mismatch(Pair { first, second: b }, samples, ohms) >= to_beat
+        judged_mismatch(Pair { first, second: b }, samples, ohms) >= to_beat
       }
 
       pair = Pair { first, second }
-      if hardest.any(at => mismatch(pair, samples[at], ohms) >= to_beat) { continue }
+      if hardest.any(trial => mismatch(pair.at(trial.corner), samples[trial.at], ohms) >= to_beat) {
+        continue
+      }
 
-      worst = find_worst(pair, samples, ohms)
+      worst = worst_trial(pair, samples, ohms)
       hardest.push_unique(worst)
-      score = mismatch(pair, samples[worst], ohms)
+      score = mismatch(pair.at(worst.corner), samples[worst.at], ohms)
       if score < to_beat {
         best = pair
         to_beat = score

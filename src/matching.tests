@@ -1,9 +1,12 @@
 import ./band { Band }
-import ./circuit_model { Load, SomeLoad, SomePart, best_reflection, worst_reflection }
+import ./circuit_model {
+  Load, SomeLoad, SomePart, best_reflection, judged_reflection, with_value, worst_reflection,
+}
 import ./complex
 import ./network { Placement }
-import ./stock
+import ./stock { Limit }
 import ./sweep { Sweep }
+import ./tolerance { Tolerance }
 
 const everywhere = Band { low: 1.0, high: 1e12 }
 
@@ -69,7 +72,11 @@ test "the verdict is that of trying every pair at every frequency in the model" 
   outside: SomeLoad,
   stocked: [SomePart; 5],
   other_reference: u8,
+  percents: [u8; 5],
 ) {
+  has_tolerances = each(false, true)
+  parts =
+    List.filled_by(5, at => stocked[at].within(if has_tolerances { percents[at] % 25 } else { 0 }))
   reference = each(50.0, 1.0 + F64(other_reference))
   var loads: List<Load> = [center.load()]
   for (megahertz, ohms) in drifts {
@@ -77,14 +84,98 @@ test "the verdict is that of trying every pair at every frequency in the model" 
     loads.push(Load { ..center.load(), hertz, reactance: center.load().reactance + F64(ohms) })
   }
 
-  elements = stocked.flat_map(part => Placement.all.map(placement => part.placed(placement)))
+  elements = parts.flat_map(part => Placement.all.map(placement => Element { placement, part }))
   lowest = best_reflection(loads, elements, reference)
   measured = sweep_of(loads + [Load { ..outside.load(), hertz: 3e9 }], reference)
-  verdict = verdict_on(measured, Band { low: 1e6, high: 2e9 }, stocked.map(part => part.part()))
+  verdict = verdict_on(measured, Band { low: 1e6, high: 2e9 }, parts)
   if worst_reflection(loads, [], reference) - lowest > 0.001 {
     expect verdict is :fit(pair)
-      and worst_reflection(loads, [pair.first, pair.second], reference).is_near(lowest, 1e-9)
+      and judged_reflection(loads, pair.first, pair.second, reference).is_near(lowest, 1e-9)
   } else {
     expect verdict == :nothing_helps
   }
+}
+
+test "a pair that's nearer on paper loses to one that's surer" {
+  expect advice([low_load], everywhere, "36nH, 39nH, 33pF") == "series 39 nH, parallel 33 pF"
+  expect advice([low_load], everywhere, "36nH, 39nH ±20%, 33pF") == "series 36 nH, parallel 33 pF"
+  expect advice([low_load], everywhere, "39nH ±5%, 39nH ±2%, 39nH ±10%, 33pF")
+    == "series 39 nH ±2%, parallel 33 pF"
+}
+
+test "of two ways to write one tolerance, the one that's listed first wins" {
+  (first, second) = each(("39 nH ±7%", "39 nH ±2.73 nH"), ("39 nH ±2.73 nH", "39 nH ±7%"))
+  expect advice([low_load], everywhere, "{first}, {second}, 33pF")
+    == "series {first}, parallel 33 pF"
+}
+
+// The search only tries the limits, so this tries the values between them.
+test "no values within the tolerances reflect more than the judged figure" (
+  antenna: SomeLoad,
+  parts: (SomePart, SomePart),
+  percents: (u8, u8),
+  other_reference: u8,
+) {
+  reference = 1.0 + F64(other_reference)
+  first = Element { placement: each(Placement.all), part: parts.0.within(percents.0 % 100) }
+  second = Element { placement: each(Placement.all), part: parts.1.within(percents.1 % 100) }
+  judged = judged_mismatch(Pair { first, second }, [antenna.load().sample(reference)], reference)
+  for near in across(first) {
+    for far in across(second) {
+      expect worst_reflection([antenna.load()], [near, far], reference) <= judged + 1e-12
+    }
+  }
+}
+
+// Returns the element at evenly spaced values, with both limits and the marked value.
+fn across(element: Element) -> List<Element> {
+  Tolerance { low, high, .. } = element.part.tolerance else return [element]
+  List.filled_by(13, step => with_value(element, low + (high - low) * F64(step) / 12.0))
+}
+
+fn in_series(stock_list: Str) -> Pair {
+  [first, second] = stock.parse(stock_list) else panic("there are two parts")
+  Pair {
+    first: Element { placement: :series, part: first },
+    second: Element { placement: :series, part: second },
+  }
+}
+
+// A huge capacitor in series does nothing at either limit.
+test "a tie between limits goes to low, and one between frequencies to the lowest" {
+  samples = [100e6, 101e6].map(hertz => Sample { hertz, reflection: complex.polar(0.5, 60.0) })
+  (stock_list, first, second, at) = each(
+    ("1e17F ±5%, 1e17F ±5%", Limit.low, Limit.low, 0),
+    ("1nH ±5%, 1e17F ±5%", Limit.high, Limit.low, 1),
+    ("1e17F ±5%, 1nH ±5%", Limit.low, Limit.high, 1),
+  )
+
+  expect worst_trial(in_series(stock_list), samples, 50.0)
+    == Trial { corner: Corner { first, second }, at }
+}
+
+// These coils are all but open circuits, so the reflections are 1 to within a few last bits.
+test "a tie goes to the lowest frequency before the limits count, even if it's repeated" (
+  points: [(i8, i8); 4],
+) {
+  samples = List.filled_by(4, at => Sample {
+    hertz: 100e6 + 1e6 * F64(at / 2),
+    reflection: complex.Complex { re: F64(points[at].0), im: F64(points[at].1) } / 200.0,
+  })
+
+  pair = in_series("70H ±10%, 30H ±10%")
+  judged = judged_mismatch(pair, samples, 50.0)
+  var tied = List<(F64, Int, Int)>()
+  for sample in samples {
+    for first in Limit.all {
+      for second in Limit.all {
+        if mismatch(pair.at(Corner { first, second }), sample, 50.0) == judged {
+          tied.push((sample.hertz, Int(first), Int(second)))
+        }
+      }
+    }
+  }
+
+  Trial { corner, at } = worst_trial(pair, samples, 50.0)
+  expect tied.min() == (F64(samples[at].hertz), Int(corner.first), Int(corner.second))
 }

@@ -1,7 +1,7 @@
 // What ideal coils and capacitors do to an antenna's reflection.
 import math { tau }
 import ./complex { Complex, one }
-import ./stock { Part }
+import ./stock { Limit, Part }
 import ./sweep { Sample }
 import ./units { Quantity }
 
@@ -10,6 +10,28 @@ pub data Element { placement: Placement, part: Part }
 
 // The first element is next to the antenna, and the second is next to the radio.
 pub data Pair { first: Element, second: Element }
+
+// A limit for each part of a pair.
+//
+// No values between the limits reflect more than the worst corner, if the antenna takes any power.
+// The parts are lossless, so for a fixed power into the antenna, the reflection rises with the size
+// of the reflected wave. That wave is linear in each part's immittance, so it's largest at an end.
+pub data Corner { first: Limit, second: Limit }
+
+// Returns the corners that have to be tried, with low before high, and the first part first.
+pub fn Pair.corners(self) -> List<Corner> {
+  @first.part.limits()
+    .flat_map(first => @second.part.limits().map(second => Corner { first, second }))
+}
+
+pub fn Element.at(self, limit: Limit) -> Element {
+  Element { placement: @placement, part: @part.at(limit) }
+}
+
+// Returns the pair with an exact part at each of these limits.
+pub fn Pair.at(self, corner: Corner) -> Pair {
+  Pair { first: @first.at(corner.first), second: @second.at(corner.second) }
+}
 
 // The voltage and current at a point in the circuit, scaled so that their ratio is the normalized
 // impedance. Unlike an impedance, this is finite for both an open and a short circuit.

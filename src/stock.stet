@@ -20,6 +20,23 @@ pub Part is Shown {
   }
 }
 
+pub type Limit = low | high
+
+// Returns the limits that have to be tried. An exact part is the same at both.
+pub fn Part.limits(self) -> List<Limit> {
+  if @tolerance is none { [:low] } else { [:low, :high] }
+}
+
+// Returns an exact part whose value is at this limit.
+pub fn Part.at(self, limit: Limit) -> Part {
+  value = match limit {
+    :low => @tolerance?.low
+    :high => @tolerance?.high
+  }
+
+  Part { kind: @kind, value: value else @value }
+}
+
 // Each message follows the entry that's at fault.
 table Problem   | message: Str {
   bad_value     | "isn't a value such as 4.7nH or 10pF, from 1e-18 to 1e18 H or F"

@@ -1,7 +1,7 @@
 // The result of one run, in the words that the report and the chart share.
 import ./band { Band, spanning }
 import ./matching { Verdict }
-import ./network { Element, Pair }
+import ./network { Corner, Element, Pair }
 import ./stock { Part }
 import ./sweep { Sample, Sweep }
 import ./units { Quantity }
@@ -33,13 +33,13 @@ pub fn Study.of(take measured: Sweep, band: Band, parts: [Part]) -> Study? {
   // out, so that a change to the search's own can't change these.
   claim if result is some(found) and found.pair() is some(pair) {
     matching.uses_stock(pair, parts)
-      and found.worst(pair).reflection < found.worst(none).reflection - 0.001
+      and found.judged(pair).worst.reflection < found.worst(none).reflection - 0.001
   }
 
   claim if result is some(found) and found.pair() is some(pair) {
     every other: Pair {
       if matching.uses_stock(other, parts) {
-        found.worst(other).reflection >= found.worst(pair).reflection
+        found.judged(other).worst.reflection >= found.judged(pair).worst.reflection
       }
     }
   }
@@ -47,7 +47,7 @@ pub fn Study.of(take measured: Sweep, band: Band, parts: [Part]) -> Study? {
   claim if result is some(found) and found.pair() is none {
     found.worst(none).reflection >= 1.0 - 1e-12 or every other: Pair {
       if matching.uses_stock(other, parts) {
-        found.worst(other).reflection >= found.worst(none).reflection - 0.001
+        found.judged(other).worst.reflection >= found.worst(none).reflection - 0.001
       }
     }
   }
@@ -72,10 +72,10 @@ pub fn Study.middle_sample(self) -> Sample {
 // The worst reflection in the band, and where it is.
 pub data Worst { reflection: F64, hertz: Quantity }
 
+// Returns the worst with the parts at their marked values, or with none.
 pub fn Study.worst(self, pair: Pair?) -> Worst {
   spec reference = @measured.reference_ohms
 
-  // This is the figure that the search judges by.
   claim result.reflection == matching.worst_mismatch(pair, @in_band, reference)
 
   // Nothing that was measured in the band is worse, and the frequency that's named is this bad.
@@ -93,6 +93,31 @@ pub fn Study.worst(self, pair: Pair?) -> Worst {
   ohms = @measured.reference_ohms
   sample = @in_band[matching.find_worst(pair, @in_band, ohms)]
   Worst { reflection: matching.mismatch(pair, sample, ohms), hertz: sample.hertz }
+}
+
+// The worst reflection with each part at either limit, and the limits that give it.
+pub data Judged { worst: Worst, corner: Corner }
+
+pub fn Study.judged(self, pair: Pair) -> Judged {
+  spec reference = @measured.reference_ohms
+
+  // This is the figure that the search judges by.
+  claim result.worst.reflection == matching.judged_mismatch(pair, @in_band, reference)
+
+  // Nothing that was measured in the band is worse at any limits, and the frequency and the limits
+  // that are named are this bad.
+  claim every corner: Corner {
+    every sample in @measured.samples {
+      if @band.low <= sample.hertz <= @band.high {
+        matching.mismatch(pair.at(corner), sample, reference) <= result.worst.reflection
+      }
+    }
+  }
+
+  claim identical(result.worst, @worst(pair.at(result.corner)))
+
+  corner = matching.worst_trial(pair, @in_band, @measured.reference_ohms).corner
+  Judged { worst: @worst(pair.at(corner)), corner }
 }
 
 pub fn Worst.reflection_text(self) -> Text { @reflection.to_fixed(3) }
