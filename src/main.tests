@@ -162,6 +162,58 @@ test "a measurement at 0 Hz doesn't save a run that has to fail" with scenarios 
   })
 }
 
+// Runs the command on these measurements and this stock, and saves chart.svg.
+fn run_with_stock(measurements: Str, stock_list: Str, options: Str) -> CommandResult {
+  write_file("a.s1p", "# MHz S RI R 50\n{measurements}")
+  write_file("stock.txt", stock_list)
+  run_command("a.s1p --stock stock.txt {options} --out chart.svg")
+}
+
+const short_915 = "902 0.55 -0.62\n908 0.54 -0.62\n915 0.53 -0.63\n922 0.52 -0.63\n928 0.51 -0.64\n"
+
+test "an entry that's used twice varies independently" with scenarios {
+  with_tool(() => {
+    expect_report(run_with_stock(short_915, "15nH ±10%\n", "--band 908-928MHz"), """
+      Band:    908 MHz - 928 MHz, 4 measurements
+      Bare:    worst reflection 0.823 at 915 MHz (SWR 10.32, return loss 1.7 dB)
+      Matched: worst reflection 0.252 at 928 MHz (SWR 1.68, return loss 12.0 dB)
+      Limits:  worst reflection 0.354 at 928 MHz (SWR 2.09, return loss 9.0 dB), part 1 high, part 2 low
+      From the antenna, fit 15 nH ±10% in series, then 15 nH ±10% in parallel.
+      Warning: Only 4 frequencies were measured in the band, so sweep it more finely.
+      """)
+  })
+}
+
+test "the report says when only exact parts would help" with scenarios {
+  with_tool(() => {
+    measurements =
+      "863 0.05 -0.06\n865 0.05 -0.05\n867 0.04 -0.05\n869 0.04 -0.04\n870 0.03 -0.04\n"
+    expect_report(run_with_stock(measurements, "10nH ±10%, 3.9pF ±10%\n", "--band 863-870MHz"), """
+      Band:    863 MHz - 870 MHz, 5 measurements
+      Bare:    worst reflection 0.078 at 863 MHz (SWR 1.17, return loss 22.1 dB)
+      No pair in stock is sure to help, though one would with exact parts.
+      """)
+  })
+}
+
+test "a bad tolerance is refused with its line's number" with scenarios {
+  with_tool(() => {
+    expect run_with_stock(five_steps, "10nH ±5%\n0.5pF ±500fF\n", "--band 850-890MHz") == refusal(
+      1,
+      "stock.txt:2: '0.5pF ±500fF' has a tolerance that takes it outside 1e-18 to 1e18 H or F",
+    )
+    expect run_with_stock(
+      five_steps,
+      "10nH ±5%\n3.3pF ±0.25pF\n4.7nH ±0.1pF\n",
+      "--band 850-890MHz",
+    )
+      == refusal(
+        1,
+        "stock.txt:3: '4.7nH ±0.1pF' needs a tolerance of 0 or more, as a percentage or in the part's own unit",
+      )
+  })
+}
+
 // At some angles, a magnitude of 1 rounds to just below or above that.
 test "a magnitude of 1 is reported as total reflection, at any angle" with scenarios {
   with_tool(() => {

@@ -16,6 +16,7 @@ pub fn is_total(magnitude: F64) -> Bool { magnitude >= 1.0 - rounding }
 pub type Verdict =
   | fit(Pair)
   | nothing_helps
+  | only_if_exact     // No pair is sure to help, but one would if every part were exact.
   | total_reflection  // Somewhere in the band, the antenna takes no power, so no parts could help.
 
 // Returns the magnitude of the reflection, with the pair fitted or with none. Dividing by zero
@@ -136,7 +137,7 @@ pub fn recommend(samples: [Sample], ohms: Quantity, parts: [Part]) -> Verdict {
   }
 
   // A pair that would help is never missed.
-  claim if result is :nothing_helps {
+  claim if result is :nothing_helps | :only_if_exact {
     every other: Pair {
       if uses_stock(other, parts) {
         judged_mismatch(other, samples, ohms) >= bare - min_improvement
@@ -166,8 +167,10 @@ pub fn recommend(samples: [Sample], ohms: Quantity, parts: [Part]) -> Verdict {
     }
   }
 
-  pair = best else return :nothing_helps
-  :fit(pair)
+  if best is some(pair) { return :fit(pair) }
+  if parts.all(part => part.is_exact()) { return :nothing_helps }
+  if_exact = best_pair(samples, ohms, placed(parts.map(part => part.marked())), limit)
+  if if_exact is none { :nothing_helps } else { :only_if_exact }
 }
 
 spec fn is_listed(element: Element, elements: [Element]) -> Bool {

@@ -23,6 +23,7 @@ fn advice(loads: [Load], band: Band, stock_list: Str) -> Text {
     :fit(Pair { first, second }) =>
       "{first.placement.name} {first.part}, {second.placement.name} {second.part}"
     :nothing_helps => "nothing helps"
+    :only_if_exact => "only if exact"
     :total_reflection => "total reflection"
   }
 }
@@ -86,11 +87,15 @@ test "the verdict is that of trying every pair at every frequency in the model" 
 
   elements = parts.flat_map(part => Placement.all.map(placement => Element { placement, part }))
   lowest = best_reflection(loads, elements, reference)
+  exact = stocked.flat_map(part => Placement.all.map(placement => part.placed(placement)))
+  lowest_if_exact = best_reflection(loads, exact, reference)
   measured = sweep_of(loads + [Load { ..outside.load(), hertz: 3e9 }], reference)
   verdict = verdict_on(measured, Band { low: 1e6, high: 2e9 }, parts)
   if worst_reflection(loads, [], reference) - lowest > 0.001 {
     expect verdict is :fit(pair)
       and judged_reflection(loads, pair.first, pair.second, reference).is_near(lowest, 1e-9)
+  } else if worst_reflection(loads, [], reference) - lowest_if_exact > 0.001 {
+    expect verdict == :only_if_exact
   } else {
     expect verdict == :nothing_helps
   }
@@ -101,6 +106,15 @@ test "a pair that's nearer on paper loses to one that's surer" {
   expect advice([low_load], everywhere, "36nH, 39nH ±20%, 33pF") == "series 36 nH, parallel 33 pF"
   expect advice([low_load], everywhere, "39nH ±5%, 39nH ±2%, 39nH ±10%, 33pF")
     == "series 39 nH ±2%, parallel 33 pF"
+}
+
+test "tolerances are only blamed if exact parts would help" {
+  near = Load { ..low_load, resistance: 50.0, reactance: -4.0 }
+  expect advice([near], everywhere, "150nH, 18pF") == "series 150 nH, series 18 pF"
+  expect advice([near], everywhere, each("150nH ±10%, 18pF", "150nH, 18pF ±10%")) == "only if exact"
+  expect advice([near], everywhere, "150nH ±10%") == "nothing helps"
+  expect advice([Load { ..near, resistance: 0.0 }], everywhere, "150nH ±10%, 18pF")
+    == "total reflection"
 }
 
 test "of two ways to write one tolerance, the one that's listed first wins" {

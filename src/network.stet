@@ -11,6 +11,8 @@ pub data Element { placement: Placement, part: Part }
 // The first element is next to the antenna, and the second is next to the radio.
 pub data Pair { first: Element, second: Element }
 
+pub fn Pair.is_exact(self) -> Bool { @first.part.is_exact() and @second.part.is_exact() }
+
 // A limit for each part of a pair.
 //
 // No values between the limits reflect more than the worst corner, if the antenna takes any power.

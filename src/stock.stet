@@ -12,6 +12,8 @@ pub table Kind | unit: Str {
 // The marked value is in henries or farads. A part with no tolerance is exact.
 pub data Part { kind: Kind, value: Quantity, tolerance: Tolerance? = none }
 
+pub fn Part.is_exact(self) -> Bool { @tolerance is none }
+
 pub fn Part.value_text(self) -> Text { units.format(@value, @kind.unit) }
 
 pub Part is Shown {
@@ -24,8 +26,10 @@ pub type Limit = low | high
 
 // Returns the limits that have to be tried. An exact part is the same at both.
 pub fn Part.limits(self) -> List<Limit> {
-  if @tolerance is none { [:low] } else { [:low, :high] }
+  if @is_exact() { [:low] } else { [:low, :high] }
 }
+
+pub fn Part.marked(self) -> Part { Part { kind: @kind, value: @value } }
 
 // Returns an exact part whose value is at this limit.
 pub fn Part.at(self, limit: Limit) -> Part {

@@ -2,7 +2,7 @@
 import ./band { Band, spanning }
 import ./matching { Verdict }
 import ./network { Corner, Element, Pair }
-import ./stock { Part }
+import ./stock { Limit, Part }
 import ./sweep { Sample, Sweep }
 import ./units { Quantity }
 
@@ -144,6 +144,17 @@ pub Worst is Shown {
   }
 }
 
+fn limit_name(part: Part, limit: Limit) -> Str {
+  if part.is_exact() { "exact" } else { limit.name }
+}
+
+fn Study.limits_line(self, pair: Pair) -> Text {
+  if pair.is_exact() { return "" }
+  Judged { worst, corner } = @judged(pair)
+  "Limits:  {worst}, part 1 {limit_name(pair.first.part, corner.first)},"
+    + " part 2 {limit_name(pair.second.part, corner.second)}\n"
+}
+
 pub fn describe(element: Element) -> Text { "{element.part} in {element.placement.name}" }
 
 pub fn Study.band_text(self) -> Text {
@@ -164,6 +175,7 @@ pub fn Study.advice(self) -> Text {
       "From the antenna, fit {describe(first)}, then {describe(second)}."
     :nothing_helps =>
       "No pair in stock lowers the worst reflection by more than {matching.min_improvement}."
+    :only_if_exact => "No pair in stock is sure to help, though one would with exact parts."
     :total_reflection =>
       "No pair can help, since the antenna reflects all its power somewhere in the band."
   }
@@ -237,7 +249,7 @@ pub fn Study.report(self) -> Text {
   spec head = "Band:    {@band_text()}\nBare:    {@worst(none)}\n"
 
   claim if @pair() is some(pair) {
-    result.starts_with("{head}Matched: {@worst(pair)}\n{@advice()}")
+    result.starts_with("{head}Matched: {@worst(pair)}\n{@limits_line(pair)}{@advice()}")
   } else {
     result.starts_with("{head}{@advice()}")
   }
@@ -246,7 +258,7 @@ pub fn Study.report(self) -> Text {
   claim result.ends_with(@warnings().map(warning => "\nWarning: {warning}").join(""))
 
   var text = "Band:    {@band_text()}\nBare:    {@worst(none)}\n"
-  if @pair() is some(pair) { text.add("Matched: {@worst(pair)}\n") }
+  if @pair() is some(pair) { text.add("Matched: {@worst(pair)}\n{@limits_line(pair)}") }
   text.add(@advice())
   text + @warnings().map(warning => "\nWarning: {warning}").join("")
 }
