@@ -8,18 +8,24 @@ import ./line_error { LineError }
 import ./stock { Part }
 import ./study { Study }
 import ./sweep { Sweep }
+import ./tolerance { Percentage }
 import ./touchstone
 
 // Finds the two stocked parts that best match an antenna across a band, and draws a Smith chart.
 data Options {
-  sweep: cli.File,  // the antenna's sweep, as a one-port Touchstone file
-  stock: cli.File,  // the values in stock, such as 4.7nH, 10pF
-  band: Band,       // the frequencies to match, such as 863-870MHz
-  out: cli.File?,   // where to save the SVG, in place of standard output
+  sweep: cli.File,         // the antenna's sweep, as a one-port Touchstone file
+  stock: cli.File,         // the values in stock, such as 4.7nH, 10pF ±5%
+  band: Band,              // the frequencies to match, such as 863-870MHz
+  tolerance: Percentage?,  // for each value that has none of its own, such as 5%
+  out: cli.File?,          // where to save the SVG, in place of standard output
 }
 
 Options is cli.Cli {
-  sweep as "SWEEP", stock as "-s --stock FILE", band as "-b --band LOW-HIGH", out as "-o --out FILE"
+  sweep as "SWEEP",
+  stock as "-s --stock FILE",
+  band as "-b --band LOW-HIGH",
+  tolerance as "--tolerance PERCENT",
+  out as "-o --out FILE"
 }
 
 // Each case holds the message for the user.
@@ -91,7 +97,8 @@ fn run(options: Options) {
   }
 
   measured = load(options.sweep.path(), options.sweep.text(), touchstone.parse)
-  parts = load(options.stock.path(), options.stock.text(), stock.parse)
+  parts =
+    load(options.stock.path(), options.stock.text(), text => stock.parse(text, options.tolerance))
   swept = spanning(measured.samples)
   found = Study.of(measured, options.band, parts) else fail Failure.bad_input(
     "nothing was measured in the band {options.band}; the sweep spans {swept}"

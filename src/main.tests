@@ -184,6 +184,84 @@ test "an entry that's used twice varies independently" with scenarios {
   })
 }
 
+test "--tolerance applies to the whole stock" with scenarios {
+  with_tool(() => {
+    stock_list = "15nH, 18nH, 22nH, 2.2pF, 4.7pF\n"
+    expect_report(run_with_stock(short_915, stock_list, "--band 902-928MHz --tolerance 10%"), """
+      Band:    902 MHz - 928 MHz, 5 measurements
+      Bare:    worst reflection 0.829 at 902 MHz (SWR 10.68, return loss 1.6 dB)
+      Matched: worst reflection 0.274 at 928 MHz (SWR 1.75, return loss 11.2 dB)
+      Limits:  worst reflection 0.333 at 928 MHz (SWR 2.00, return loss 9.6 dB), part 1 high, part 2 low
+      From the antenna, fit 15 nH ±10% in series, then 22 nH ±10% in parallel.
+      """)
+  })
+}
+
+const chip_2440 =
+  "2400 -0.52 0.31\n2420 -0.49 0.34\n2440 -0.46 0.37\n2460 -0.42 0.39\n2480 -0.38 0.41\n"
+
+test "an entry's own tolerance outranks --tolerance, and picks its reel" with scenarios {
+  with_tool(() => {
+    stock_list = "2.2nH, 2.2 nH +/- 0.1 nH\n1.8pF ±0.25pF, 1.8pF±100fF\n1nH ±2.0%, 1.5pF\n"
+    expect_report(run_with_stock(chip_2440, stock_list, "--band 2400-2480MHz --tolerance 20%"), """
+      Band:    2.4 GHz - 2.48 GHz, 5 measurements
+      Bare:    worst reflection 0.605 at 2.4 GHz (SWR 4.07, return loss 4.4 dB)
+      Matched: worst reflection 0.224 at 2.48 GHz (SWR 1.58, return loss 13.0 dB)
+      Limits:  worst reflection 0.277 at 2.48 GHz (SWR 1.77, return loss 11.1 dB), part 1 high, part 2 high
+      From the antenna, fit 1.8 pF ±0.1 pF in series, then 2.2 nH ±0.1 nH in parallel.
+      """)
+  })
+}
+
+test "a tolerance of zero makes a part exact" with scenarios {
+  with_tool(() => {
+    stock_list = "2.2nH ±0%, 1.8pF, 1nH, 1.5pF\n"
+    expect_report(
+      run_with_stock(chip_2440, stock_list, "--band 2400-2480MHz --tolerance 2.50%"),
+      """
+        Band:    2.4 GHz - 2.48 GHz, 5 measurements
+        Bare:    worst reflection 0.605 at 2.4 GHz (SWR 4.07, return loss 4.4 dB)
+        Matched: worst reflection 0.224 at 2.48 GHz (SWR 1.58, return loss 13.0 dB)
+        Limits:  worst reflection 0.248 at 2.48 GHz (SWR 1.66, return loss 12.1 dB), part 1 high, part 2 exact
+        From the antenna, fit 1.8 pF ±2.5% in series, then 2.2 nH in parallel.
+        """,
+    )
+  })
+}
+
+test "a pair of exact parts has no line for its limits" with scenarios {
+  with_tool(() => {
+    stock_list = "10nH ±0%, 3.3pF ±0pF, 12nH, 0.5pF\n"
+    expect_report(run_with_stock(five_steps, stock_list, "--band 850-890MHz --tolerance 20%"), """
+      Band:    850 MHz - 890 MHz, 5 measurements
+      Bare:    worst reflection 0.540 at 850 MHz (SWR 3.35, return loss 5.3 dB)
+      Matched: worst reflection 0.124 at 890 MHz (SWR 1.28, return loss 18.1 dB)
+      From the antenna, fit 10 nH in parallel, then 3.3 pF in series.
+      """)
+  })
+}
+
+test "--tolerance only takes a percentage from 0 to below 100" with scenarios {
+  with_tool(() => {
+    percent =
+      each("100%", "1e2%", "-1%", "-1e-999%", "5", "0", "%", "±5%", "0.1pF", "nan%", "5%%", "")
+    result = run_command("whip -s drawer -b 99-101MHz --tolerance={percent}")
+    expect result.exit_code == 2 and result.stdout == ""
+    expect result.stderr.contains("must be a percentage from 0 to below 100")
+  })
+}
+
+// This is below 100, though as a float it wouldn't be.
+test "an entry is refused if --tolerance takes it out of range" with scenarios {
+  with_tool(() => {
+    expect run_with_stock(
+      five_steps,
+      "1e17H\n1pF",
+      "-b 850-890MHz --tolerance 99.999999999999999999%",
+    ) == refusal(1, "stock.txt:2: '1pF' has a tolerance that takes it outside 1e-18 to 1e18 H or F")
+  })
+}
+
 test "the report says when only exact parts would help" with scenarios {
   with_tool(() => {
     measurements =
@@ -307,6 +385,7 @@ test "an option that's given twice is refused, so that neither value is dropped"
       ("--stock", "-s coils --stock drawer -b 99-101MHz"),
       ("--stock", "-s coils --stock drawer -b 99-101MHz -o coils"),
       ("--band", "-s drawer -b 90-90MHz --band 110-110MHz"),
+      ("--tolerance", "-s drawer -b 99-101MHz --tolerance 1% --tolerance 5%"),
       ("--out", "-s drawer -b 99-101MHz -o first.svg --out second.svg"),
     )
 

@@ -1,7 +1,7 @@
 // The coils and capacitors that are in stock.
 import ./line_error
 import ./numeral { Numeral }
-import ./tolerance { Deviation, Tolerance }
+import ./tolerance { Deviation, Percentage, Tolerance }
 import ./units { Quantity }
 
 pub table Kind | unit: Str {
@@ -49,13 +49,14 @@ table Problem   | message: Str {
 }
 
 // Reads entries such as "4.7 nH" and "10pF ±5%", with commas or line ends between them. A # starts
-// a comment. Returns the parts in the order that they're listed, and there's at least one.
-pub fn parse(text: Str) -> List<Part> {
+// a comment. Returns the parts in the order that they're listed, and there's at least one. An
+// entry with no tolerance of its own gets the `usual` one.
+pub fn parse(text: Str, usual: Percentage? = none) -> List<Part> {
   var parts = List<Part>()
   for index, line in text.lines() {
     for entry in line.cut('#').0.split(',') {
       if entry.is_blank() { continue }
-      part = parse_entry(entry) catch problem {
+      part = parse_entry(entry, usual) catch problem {
         fail line_error.at(index + 1, "'{entry.trim()}' {problem.message}")
       }
 
@@ -67,11 +68,15 @@ pub fn parse(text: Str) -> List<Part> {
   parts
 }
 
-fn parse_entry(entry: Str) -> Part {
+fn parse_entry(entry: Str, usual: Percentage?) -> Part {
   (value_text, tolerance_text) = entry.cut_text(if entry.contains("±") { "±" } else { "+/-" })
   part = parse_value(value_text) else fail Problem.bad_value
-  written = tolerance_text else return part
-  deviation = parse_deviation(written, part.kind) else fail Problem.bad_tolerance
+  deviation: Deviation = if tolerance_text is some(written) {
+    parse_deviation(written, part.kind) else fail Problem.bad_tolerance
+  } else {
+    :percent(usual?.percent else return part)
+  }
+
   if deviation.is_zero() { return part }
   tolerance = Tolerance.around(part.value, part.kind.unit, deviation) else fail Problem.bad_limit
   Part { ..part, tolerance }

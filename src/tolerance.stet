@@ -11,6 +11,23 @@ pub fn Deviation.is_zero(self) -> Bool {
   }
 }
 
+// The tolerance for entries that have none of their own.
+pub data Percentage { percent: Numeral }
+
+pub Percentage is Shown {
+  fn text(self) -> Text { "{@percent}%" }
+}
+
+pub Percentage is FromText {
+  misfit = "must be a percentage from 0 to below 100, such as 5%"
+
+  fn read(text: Str) -> Percentage? {
+    (digits, "%") = units.split_unit(text) else return none
+    percent = try Numeral.read(digits)
+    if percent.minus(Numeral.of(100.0)) is none { Percentage { percent } } else { none }
+  }
+}
+
 // One part's tolerance. The label is what's printed, such as ±5% or ±0.1 pF.
 pub data Tolerance { low: Quantity, high: Quantity, label: Text }
 
