@@ -9,10 +9,19 @@ import ./sweep_picture
 
 const style: Html = embed "style.html"
 
+// This is apart from the rest, so that a chart of exact parts has nothing of tolerances in it.
+const limits_style: Html = embed "limits_style.html"
+
 // Returns the text of an SVG file.
 pub fn draw(found: Study) -> Text {
   matched: Html = if found.pair() is some(pair) {
     "{arc_picture.draw(found, pair)}\n{sweep_picture.draw(found, pair)}"
+  } else {
+    ""
+  }
+
+  limits: Html = if found.inexact_pair() is some(pair) {
+    "{limits_style}{sweep_picture.draw_limits(found, pair)}\n"
   } else {
     ""
   }
@@ -25,7 +34,7 @@ pub fn draw(found: Study) -> Text {
     <rect class="paper" width="{width}" height="{height}"/>
     {grid_picture.draw(found.measured.reference_ohms)}
     {sweep_picture.draw(found, none)}
-    {matched}
+    {limits}{matched}
     {panel.draw(found)}
     </svg>
 

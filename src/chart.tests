@@ -4,10 +4,10 @@ import ./stock
 import ./svg_reader
 import ./touchstone
 
-fn chart_of(measurements: Str) -> Text {
+fn chart_of(measurements: Str, stock_list: Str = "39nH, 27pF") -> Text {
   measured = touchstone.parse("# MHz RI\n{measurements}")
   band = Band { low: 100e6, high: 101e6 }
-  draw(Study.of(measured, band, stock.parse("39nH, 27pF")) else panic("the band has samples"))
+  draw(Study.of(measured, band, stock.parse(stock_list)) else panic("the band has samples"))
 }
 
 test "a match shows both sweeps, both arcs, the circuit and the figures" {
@@ -38,6 +38,28 @@ test "the key names what's drawn" {
   expect key_of(chart_of("100 0 0\n101 0 0")) == ["Bare sweep", common[0], common[1]]
   expect key_of(chart_of("100 -0.25 0\n101 -0.25 0"))
     == ["Bare sweep", "Matched sweep", common[0], common[1], "Arcs at 100 MHz"]
+}
+
+test "limits get a trace for each combination, a circle of their own, and a place in the key" {
+  (stock_list, traces) =
+    each(("39nH ±5%, 27pF ±1pF", 4), ("39nH ±5%, 27pF", 2), ("39nH, 27pF ±1pF", 2))
+  svg = chart_of("100 -0.25 0\n101 -0.25 0", stock_list)
+  picture = svg_reader.read(svg)
+  expect picture.find_all("corner", "limits").size == traces
+  expect picture.only("judged", "limits").circle().radius
+    > picture.only("worst", "matched").circle().radius
+  expect key_of(svg)[4..6] == ["The band at the limits", "Worst reflection at the limits"]
+  expect picture.shapes
+      .filter(shape => shape.is_in_panel and shape.group == "limits")
+      .map(shape => shape.get("class"))
+    == ["corner", "judged"]
+
+  // The other two circles are dashed, and in other colors.
+  expect between(svg, ".worst \{", "}").contains("dasharray")
+    and not between(svg, ".judged \{", "}").contains("dasharray")
+  expect Set.of(
+    ["bare", "matched", "limits"].map(group => "{between(svg, ".{group} \{ color:", "}")}")
+  ).size == 3
 }
 
 fn key_of(svg: Str) -> List<Text> {

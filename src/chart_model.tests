@@ -1,7 +1,7 @@
 // What a whole run's chart has to show, worked out in ohms by the circuit model.
-import ./circuit_model { Load }
+import ./circuit_model { Load, combinations }
 import ./network { Element }
-import ./run_model { Job, between }
+import ./run_model { Job, between, has_tolerance }
 import ./svg_reader { Circle, Picture, Point, number, pixel_rounding }
 
 // A picture, and the impedance that its center has to stand for.
@@ -41,6 +41,19 @@ fn Chart.expect_sweep(self, group: Str, job: Job, fitted: [Element]) {
   worst = @picture.only("worst", group).circle()
   expect worst.center == @rim.center
   expect worst.radius.is_near(@rim.radius * job.worst(fitted), pixel_rounding)
+}
+
+fn Chart.expect_limits(self, job: Job, fitted: [Element]) {
+  traces = @picture.find_all("corner", "limits")
+  expected = combinations(fitted[0], fitted[1])
+  expect traces.size == expected.size
+  for at, trace in traces {
+    @expect_trace(trace.points(), job.in_band(), expected[at].elements)
+  }
+
+  judged = @picture.only("judged", "limits").circle()
+  expect judged.center == @rim.center
+  expect judged.radius.is_near(@rim.radius * job.judged(fitted), pixel_rounding)
 }
 
 // A series part keeps the resistance, and a parallel one the conductance.
@@ -122,6 +135,12 @@ pub fn expect_chart(svg: Str, job: Job, fitted: [Element], report: Str) {
   chart.expect_labels()
   chart.expect_panel(fitted, report)
   chart.expect_sweep("bare", job, [])
+  if has_tolerance(fitted) {
+    chart.expect_limits(job, fitted)
+  } else {
+    expect not svg.lower_ascii().contains("limits") and not svg.contains("±")
+  }
+
   if fitted is [first, second] {
     chart.expect_sweep("matched", job, fitted)
     middle = job.middle()

@@ -433,6 +433,10 @@ test "any run follows the model" (job: SomeJob) with scenarios {
   with_tool(() => expect_model_followed(job.job()))
 }
 
+test "any run with tolerances follows the model" (job: SomeJob, percents: [u8; 4]) with scenarios {
+  with_tool(() => expect_model_followed(job.with_tolerances(percents)))
+}
+
 // A line at 0 Hz, and where it goes among the data.
 data SomeZero { place: u8, spelling: u8, values: (Finite, Finite) }
 type Finite = F64 where it.is_finite()  // Any other value isn't a number, and is refused.

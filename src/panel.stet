@@ -71,6 +71,15 @@ fn Column.add_key(edit self, found: Study) {
   @add_key_entry("neutral", band, "The band, from low to high")
   @add_key_entry("neutral", "<path class='worst' d='M0,10 h44'/>", "Worst reflection in the band")
 
+  if found.inexact_pair() is not none {
+    @add_key_entry("limits", "<path class='corner' d='M0,10 h44'/>", "The band at the limits")
+    @add_key_entry(
+      "limits",
+      "<path class='judged' d='M0,10 h44'/>",
+      "Worst reflection at the limits",
+    )
+  }
+
   if found.pair() is not none {
     badges: Html = """
       <g class="part1">{badge(1, "10", "10")}</g><g class="part2">{badge(2, "34", "10")}</g>

@@ -1,6 +1,9 @@
 // A whole run's files, and the report that it has to print, worked out in ohms by the circuit
 // model.
-import ./circuit_model { Load, SomeLoad, SomePart, best_reflection, worst_reflection }
+import ./circuit_model {
+  Load, SomeLoad, SomePart, best_reflection, combinations, judged_reflection, with_value,
+  worst_reflection,
+}
 import ./network { Element, Placement }
 import ./stock { Part }
 import ./svg_reader { number }
@@ -42,6 +45,13 @@ pub fn SomeJob.job(self) -> Job {
   }
 }
 
+// About a quarter of the parts stay exact.
+pub fn SomeJob.with_tolerances(self, percents: [u8; 4]) -> Job {
+  parts =
+    List.filled_by(4, at => @stocked[at].within(Int(percents[at]) % 4 * (1 + percents[at] / 32)))
+  Job { ..@job(), parts }
+}
+
 // The measurements are written from the highest frequency down, since any order has to do.
 pub fn Job.sweep_file(self) -> Text {
   var file = "# Hz S RI R {@reference_ohms}\n"
@@ -54,7 +64,11 @@ pub fn Job.sweep_file(self) -> Text {
 }
 
 pub fn Job.stock_file(self) -> Text {
-  @parts.map(part => "{part.value}{if part.kind is :coil { "H" } else { "F" }}").join("\n")
+  @parts
+    .map(
+      part => "{part.value}{if part.kind is :coil { "H" } else { "F" }}{part.tolerance?.label else ""}"
+    )
+    .join("\n")
 }
 
 pub fn Job.in_band(self) -> List<Load> { @loads[1..@loads.size - 1] }
@@ -75,6 +89,19 @@ pub fn Job.worst(self, fitted: [Element]) -> F64 {
 fn Job.best(self) -> F64 { best_reflection(@in_band(), @elements(), @reference_ohms) }
 
 pub fn Job.is_helped(self) -> Bool { @worst([]) - @best() > 0.001 }
+
+fn Job.is_helped_if_exact(self) -> Bool {
+  exact = @elements().map(element => with_value(element, element.part.value))
+  @worst([]) - best_reflection(@in_band(), exact, @reference_ohms) > 0.001
+}
+
+pub fn Job.judged(self, fitted: [Element]) -> F64 {
+  judged_reflection(@in_band(), fitted[0], fitted[1], @reference_ohms)
+}
+
+pub fn has_tolerance(fitted: [Element]) -> Bool {
+  fitted.any(element => element.part.tolerance is not none)
+}
 
 fn is_rounded(text: Str, exact: F64, places: Int) -> Bool {
   text.cut('.').1?.size == places and number(text).is_near(exact, 0.500001 / F64(10).powi(places))
@@ -113,14 +140,28 @@ pub fn Job.expect_report(self, report: Str) -> List<Element> {
   expect lines[0].starts_with("Band: ") and lines[0].ends_with(", 5 measurements")
   @expect_figures(lines[1], "Bare:", [])
   if not @is_helped() {
-    expect lines[2..] == ["No pair in stock lowers the worst reflection by more than 0.001."]
+    reason = if @is_helped_if_exact() {
+      "No pair in stock is sure to help, though one would with exact parts."
+    } else {
+      "No pair in stock lowers the worst reflection by more than 0.001."
+    }
+
+    expect lines[2..] == [reason]
     return []
   }
 
-  expect lines.size == 4
-  advice = lines[3].trim_prefix("From the antenna, fit ").trim_suffix(".")
+  advice = lines[lines.size - 1].trim_prefix("From the antenna, fit ").trim_suffix(".")
   fitted = advice.split_text(", then ").map(words => @stocked_element(words))
-  expect fitted.size == 2 and @worst(fitted).is_near(@best(), 1e-9)
+  expect fitted.size == 2 and @judged(fitted).is_near(@best(), 1e-9)
   @expect_figures(lines[2], "Matched:", fitted)
+  expect lines.size == if has_tolerance(fitted) { 5 } else { 4 }
+  if has_tolerance(fitted) {
+    named = combinations(fitted[0], fitted[1])
+        .first_where(combination => lines[3].ends_with("), {combination.words}"))
+      else panic("'{lines[3]}' names no limits of this pair")
+    expect @worst(named.elements).is_near(@best(), 1e-9)
+    @expect_figures(lines[3], "Limits:  ", named.elements)
+  }
+
   fitted
 }

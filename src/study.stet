@@ -120,6 +120,11 @@ pub fn Study.judged(self, pair: Pair) -> Judged {
   Judged { worst: @worst(pair.at(corner)), corner }
 }
 
+// Returns the offered pair, unless both its parts are exact.
+pub fn Study.inexact_pair(self) -> Pair? {
+  if @pair() is some(pair) and not pair.is_exact() { pair } else { none }
+}
+
 pub fn Worst.reflection_text(self) -> Text { @reflection.to_fixed(3) }
 
 pub fn Worst.swr_text(self) -> Text {

@@ -33,6 +33,13 @@ fn marker(class: Str, point: Complex) -> Html {
   "<circle class='{class}' cx='{x(point)}' cy='{y(point)}' r='4.5'/>"
 }
 
+// Draws the circle of all the points that reflect this much, if it's inside the rim.
+fn ring(class: Str, reflection: F64) -> Html {
+  if reflection >= 1.0 { return "" }
+  center = complex.imaginary(0.0)
+  "<circle class='{class}' cx='{x(center)}' cy='{y(center)}' r='{pixels(canvas.radius * reflection)}'/>"
+}
+
 fn reflections(found: Study, pair: Pair?, samples: [Sample]) -> List<Complex> {
   samples.map(sample => network.seen_reflection(pair, sample, found.measured.reference_ohms))
 }
@@ -40,21 +47,26 @@ fn reflections(found: Study, pair: Pair?, samples: [Sample]) -> List<Complex> {
 // Draws the sweep that the radio sees with this pair fitted, or with none.
 pub fn draw(found: Study, pair: Pair?) -> Html {
   in_band = reflections(found, pair, found.in_band)
-  worst = found.worst(pair).reflection
-  center = complex.imaginary(0.0)
-  worst_circle: Html = if worst < 1.0 {
-    "<circle class='worst' cx='{x(center)}' cy='{y(center)}' r='{pixels(canvas.radius * worst)}'/>"
-  } else {
-    ""
-  }
-
   """
     <g class="{if pair is none { "bare" } else { "matched" }}">
-    {worst_circle}
+    {ring("worst", found.worst(pair).reflection)}
     <path class="sweep" d="{outline(reflections(found, pair, found.measured.samples))}"/>
     <path class="band" d="{outline(in_band)}"/>
     {marker("low", in_band[0])}
     {marker("high", in_band[in_band.size - 1])}
+    </g>
+    """
+}
+
+// Draws the band at each combination of the pair's limits, and the circle that holds them all.
+pub fn draw_limits(found: Study, pair: Pair) -> Html {
+  traces: List<Html> = pair.corners().map(corner => {
+    "<path class='corner' d='{outline(reflections(found, pair.at(corner), found.in_band))}'/>\n"
+  })
+
+  """
+    <g class="limits">
+    {traces}{ring("judged", found.judged(pair).worst.reflection)}
     </g>
     """
 }
