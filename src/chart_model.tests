@@ -124,6 +124,10 @@ fn Chart.expect_panel(self, fitted: [Element], report: Str) {
   expect @picture.panel_texts("bare")[1..] == figures(lines[1])
   matched: List<Text> = if fitted.is_empty() { ["", "", ""] } else { figures(lines[2]) }
   expect @picture.panel_texts("matched")[1..] == matched
+  if has_tolerance(fitted) {
+    expect @picture.panel_texts("limits")[0] == "Limits"
+    expect @picture.panel_texts("limits")[1..] == figures(lines[3])
+  }
 }
 
 // `fitted` is what the report says to fit.

@@ -39,20 +39,44 @@ fn Column.add_warning(edit self, warning: Str) {
   @bottom += warning_gap
 }
 
-fn Column.add_row(edit self, class: Str, label: Str, bare: Str, matched: Str?) {
-  @add(line_height + 5, """
-    <text class="{class}" y="15">{label}</text>
-    <text class="{class} cell bare" x="215" y="15">{bare}</text>
-    <text class="{class} cell matched" x="320" y="15">{matched else ""}</text>
-    """)
+// One column of the table of figures, which is blank if there's no `worst`.
+data Figures { class: Text, heading: Text, right: Int, worst: Worst? }
+
+fn figures_of(found: Study) -> List<Figures> {
+  (bare, matched) = (found.worst(none), found.pair().map(pair => found.worst(pair)))
+  pair = found.inexact_pair() else return [
+    Figures { class: "bare", heading: "Bare", right: 215, worst: bare },
+    Figures { class: "matched", heading: "Matched", right: 320, worst: matched },
+  ]
+
+  [
+    Figures { class: "bare", heading: "Bare", right: 164, worst: bare },
+    Figures { class: "matched", heading: "Matched", right: 246, worst: matched },
+    Figures { class: "limits", heading: "Limits", right: 320, worst: found.judged(pair).worst },
+  ]
 }
 
-fn Column.add_figures(edit self, bare: Worst, matched: Worst?) {
-  @add_row("strong", "Worst in band", "Bare", if matched is none { "" } else { "Matched" })
+fn Column.add_row(
+  edit self,
+  class: Str,
+  label: Str,
+  columns: [Figures],
+  cell: fn(Str, Worst) -> Text,
+) {
+  cells: List<Html> = columns.map(column => {
+    text = column.worst.map(worst => cell(column.heading, worst)) else ""
+    "\n<text class=\"{class} cell {column.class}\" x=\"{column.right}\" y=\"15\">{text}</text>"
+  })
+
+  @add(line_height + 5, "<text class=\"{class}\" y=\"15\">{label}</text>{cells}")
+}
+
+fn Column.add_figures(edit self, columns: [Figures]) {
+  @add_row("strong", "Worst in band", columns, (heading, _) => heading)
   @add(6, "<path class='major' d='M0,-2 h320'/>")
-  @add_row("plain", "Reflection", bare.reflection_text(), matched?.reflection_text())
-  @add_row("plain", "SWR", bare.swr_text(), matched?.swr_text())
-  @add_row("plain", "Return loss", bare.return_loss_text(), matched?.return_loss_text())
+  @add_row("plain", "Reflection", columns, (_, worst) => worst.reflection_text())
+  @add_row("plain", "SWR", columns, (_, worst) => worst.swr_text())
+  @add_row("plain", "Return loss", columns, (_, worst) => worst.return_loss_text())
 }
 
 fn Column.add_key_entry(edit self, class: Str, swatch: Html, meaning: Str) {
@@ -100,7 +124,7 @@ pub fn draw(found: Study) -> List<Html> {
   column.add_paragraph("strong", found.advice())
   column.add_gap()
   if found.pair() is some(pair) { column.add(schematic.height, schematic.draw(pair)) }
-  column.add_figures(found.worst(none), found.pair().map(pair => found.worst(pair)))
+  column.add_figures(figures_of(found))
   column.add_gap()
   column.add_key(found)
   column.add_gap()
