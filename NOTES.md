@@ -26,7 +26,7 @@ None.
 - `Matched:`, the arcs and the matched sweep are at the marked values. Unless both parts are exact, a `Limits:` line gives the judged figure, and says whether each part is `low`, `high` or `exact` there. A tie goes to the lowest frequency, and then to low before high, part 1 first.
 - The advice and the circuit name each tolerance, with no needless zeros. A percentage stays one, an amount takes its value's prefix, and an exact part shows none.
 - If no pair is offered, but one would be were every part exact, the advice says so.
-- With a `Limits:` line, the chart has a faint trace of the band for each combination of limits, and its own circle at the judged figure. The key names both, and the table has the judged figures. The circuit's labels don't overlap, and all four warnings still fit.
+- With a `Limits:` line, the chart has a faint trace of the band for each combination of limits, and its own circle at the judged figure. The key names both, and the table has the judged figures. The circuit's labels don't overlap, and all four warnings still fit: a long label is set smaller, and the picture grows taller if its panel needs that.
 - A single part is never offered, even where it would beat every pair. A pair may use one value twice.
 - If pairs tie, series comes before parallel, and then the value that's listed first. The part at the antenna is compared first. Rounding can decide between pairs that only tie on paper.
 - The arcs are drawn at the measurement nearest the middle of those in the band.

@@ -1,7 +1,7 @@
 // Puts the whole picture together.
 import markup
 import ./arc_picture
-import ./canvas { height, width }
+import ./canvas { width }
 import ./grid_picture
 import ./panel
 import ./study { Study }
@@ -26,6 +26,10 @@ pub fn draw(found: Study) -> Text {
     ""
   }
 
+  // With the limits and several warnings, numbers that have many digits can outgrow the usual
+  // height.
+  (blocks, bottom) = panel.draw(found)
+  height = if found.inexact_pair() is none { canvas.height } else { max(canvas.height, bottom) }
   picture: Html = """
     <svg xmlns="http://www.w3.org/2000/svg" width="{width}" height="{height}" viewBox="0 0 {width} {height}">
     <title>Smith chart for {found.band.text()}</title>
@@ -35,7 +39,7 @@ pub fn draw(found: Study) -> Text {
     {grid_picture.draw(found.measured.reference_ohms)}
     {sweep_picture.draw(found, none)}
     {limits}{matched}
-    {panel.draw(found)}
+    {blocks}
     </svg>
 
     """

@@ -72,15 +72,15 @@ test "the panel has room for a pair and both warnings" {
     and svg.contains("reaches past")
     and svg.contains("calibration.<")
   tops = svg.split_text("translate(955,")[1..].map(rest => svg_reader.number(rest.cut(')').0))
-  expect tops.all(top => top + 21.0 <= F64(height))
+  expect tops.all(top => top + 21.0 <= F64(canvas.height))
 }
 
 // Every number has as many digits as it can, so each paragraph takes as many lines as it ever does.
-fn tallest_chart() -> Text {
+fn tallest_chart(tolerance: Str) -> Text {
   in_band = "100.00000000000003 -0.25 0\n100.99999999999999 -0.25 0\n".repeat(5000)
   measured = touchstone.parse("# MHz RI R 50.000000000000014\n0 1 0\n{in_band}110 2 0")
   band = Band.read("100.00000000000001-101.00000000000001MHz") else panic("that's a band")
-  parts = stock.parse("39.000000000000014nH, 27.000000000000014pF")
+  parts = stock.parse("39.000000000000014nH{tolerance}, 27.000000000000014pF{tolerance}")
   draw(Study.of(measured, band, parts) else panic("the band has samples"))
 }
 
@@ -97,11 +97,12 @@ fn warning_lines(svg: Str) -> List<(F64, Text)> {
 }
 
 test "four warnings are set apart, and stay inside the picture below the tallest panel" {
-  svg = tallest_chart()
+  (tolerance, advice_lines) = each(("", 3), (" ±1.2345678901234567%", 4))
+  svg = tallest_chart(tolerance)
   picture = svg_reader.read(svg)
   expect svg.contains("<polyline")
   expect picture.panel_texts("quiet").size == 3 + 2
-  expect picture.panel_texts("strong").find("Worst in band") == 3
+  expect picture.panel_texts("strong").find("Worst in band") == advice_lines
 
   // The font is 15 pixels high, and its descenders reach 4 below the baseline.
   lines = warning_lines(svg)
@@ -113,6 +114,14 @@ test "four warnings are set apart, and stay inside the picture below the tallest
     step = lines[at].0 - lines[at - 1].0
     expect if lines[at - 1].1.ends_with(".") { step >= 25.0 } else { 17.0 <= step <= 19.0 }
   }
+}
+
+test "with everyday numbers, the limits and four warnings fit in the usual picture" {
+  svg = chart_of("0 1 0\n100.5 -0.25 0\n100.7 -0.25 0\n90 2 0", "39.5nH ±0.25nH, 27.5pF ±0.25pF")
+  lines = warning_lines(svg)
+  expect svg.contains(">Limits<") and lines.count(((_, text)) => text.ends_with(".")) == 4
+  expect svg_reader.read(svg).shapes[0].get("viewBox") == "0 0 1300 920"
+  expect lines.all(((baseline, _)) => baseline + 4.0 <= 920.0)
 }
 
 fn are_tags_balanced(svg: Str) -> Bool {
@@ -147,7 +156,12 @@ test "a chart has finite numbers at the ends of every range" {
   (hertz, ohms) = (each(1e-18, 1.0, 1e18), each(1e-18, 1.0, 1e18))
   reflection = each("0 0", "0.5 0.5", "-0.999999999998 0", "0 0.999999999998", "1e18 0")
   measured = touchstone.parse("# Hz RI R {ohms}\n2 -1e18 0\n{hertz} {reflection}")
-  parts = stock.parse("1e-18H, 0.1H, 1e18H, 1e-18F, 0.1F, 1e18F")
+  parts = stock.parse(
+    each(
+      "1e-18H, 0.1H, 1e18H, 1e-18F, 0.1F, 1e18F",
+      "2e-18H ±50%, 0.1H ±1%, 8e17H ±25%, 2e-18F ±50%, 0.1F ±1%, 8e17F ±25%",
+    )
+  )
   svg = draw(
     Study.of(measured, Band { low: hertz, high: hertz }, parts) else panic("the band has a sample")
   )

@@ -120,7 +120,9 @@ fn Chart.expect_panel(self, fitted: [Element], report: Str) {
   expect heading.starts_with(lines[0].trim_prefix("Band:").trim())
   expect number(between(heading, "centered on ", " Ω.")) == @reference_ohms
   expect @picture.panel_texts("strong").join(" ").starts_with(lines[lines.size - 1])
-  expect @picture.panel_texts("value") == fitted.map(element => element.part.text())
+  expect @picture.panel_texts("value") == fitted.flat_map(
+    element => element.part.text().replace(" ±", "\n±").lines().map(line => "{line}")
+  )
   expect @picture.panel_texts("bare")[1..] == figures(lines[1])
   matched: List<Text> = if fitted.is_empty() { ["", "", ""] } else { figures(lines[2]) }
   expect @picture.panel_texts("matched")[1..] == matched

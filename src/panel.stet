@@ -112,7 +112,8 @@ fn Column.add_key(edit self, found: Study) {
   }
 }
 
-pub fn draw(found: Study) -> List<Html> {
+// Returns the blocks, and how far down the picture they reach.
+pub fn draw(found: Study) -> (List<Html>, Int) {
   var column = Column {}
   column.add(36, "<text class='title' y='22'>Antenna match</text>")
   column.add_paragraph("quiet", found.band_text())
@@ -123,11 +124,11 @@ pub fn draw(found: Study) -> List<Html> {
   column.add_gap()
   column.add_paragraph("strong", found.advice())
   column.add_gap()
-  if found.pair() is some(pair) { column.add(schematic.height, schematic.draw(pair)) }
+  if found.pair() is some(pair) { column.add(schematic.height(pair), schematic.draw(pair)) }
   column.add_figures(figures_of(found))
   column.add_gap()
   column.add_key(found)
   column.add_gap()
   for warning in found.warnings() { column.add_warning(warning) }
-  take column.blocks
+  (take column.blocks, column.bottom)
 }

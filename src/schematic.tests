@@ -1,5 +1,7 @@
 import ./network { Placement }
-import ./stock { Part }
+import ./run_model { between }
+import ./stock
+import ./svg_reader { number }
 
 test "each part has its own symbol and value, and the first is next to the antenna" {
   first = Element { placement: each(Placement.all), part: Part { kind: :coil, value: 4.7e-9 } }
@@ -23,4 +25,34 @@ test "the wires join the antenna, the parts and the radio, and stop at each part
   expect wires.size == 2
   expect wires[0].contains(`"M24,20 V60 H82 `) and wires[1].contains(`"M138,60 H192 M248,60 H296"`)
   expect picture.text().count("d='M-28,0 ") == 2
+}
+
+// In DejaVu Sans Bold, which is about the widest that a viewer would pick, these are the widths of
+// the characters, as shares of the font's size.
+fn widest(text: Str) -> F64 {
+  text.char_list().sum(char => match char {
+    ' ' | '.' => 0.38
+    '±' | 'H' => 0.84
+    '%' | 'm' | 'M' => 1.05
+    else => 0.74
+  })
+}
+
+test "each tolerance is below its value, and neither label can reach the other" {
+  long = "27.000000000000013 pF ±1.2345678901234567%"
+  first = each("39 nH", "2.2 nH ±0.25 nH", "999.999 mH ±123.45 mH", long)
+  second = each("1.8 pF ±2.5%", "500 fF ±100 fF", long)
+  [left, right] = stock.parse("{first}, {second}").map(part => Element { placement: :series, part })
+    else panic("there are two parts")
+  picture = svg_reader.read(draw(Pair { first: left, second: right }).text())
+  for (group, expected) in [("part1", first), ("part2", second)] {
+    lines = picture.shapes.filter(shape => shape.group == group and shape.has_class("value"))
+    expect lines.map(line => line.text).join(" ") == expected
+    expect lines.map(line => number(line.get("y"))) == [-39.0, -22.0][..lines.size]
+    for line in lines {
+      size = number(between(line.get("style"), "font-size: ", "px"))
+      expect size * widest(line.text) < F64(second_x - first_x)
+      expect size == 15.0 or line.text.char_count() > 9
+    }
+  }
 }
