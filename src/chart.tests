@@ -54,9 +54,9 @@ test "limits get a trace for each combination, a circle of their own, and a plac
       .map(shape => shape.get("class"))
     == ["corner", "judged"]
 
-  // The other two circles are dashed, and in other colors.
-  expect between(svg, ".worst \{", "}").contains("dasharray")
-    and not between(svg, ".judged \{", "}").contains("dasharray")
+  // The other two circles are dashed where this one is dotted, and are in other colors.
+  expect between(svg, ".worst \{", "}").contains("dasharray: 5 5")
+  expect between(svg, ".judged \{", "}").contains("dasharray: 0.1 5")
   expect Set.of(
     ["bare", "matched", "limits"].map(group => "{between(svg, ".{group} \{ color:", "}")}")
   ).size == 3
