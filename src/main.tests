@@ -1,4 +1,6 @@
 // These tests run the real main on a simulated machine.
+import codec
+import sha256
 import unicode
 import server/scenarios { CommandResult, read_file, run_command, write_file }
 import ./chart_model
@@ -435,6 +437,36 @@ test "any run follows the model" (job: SomeJob) with scenarios {
 
 test "any run with tolerances follows the model" (job: SomeJob, percents: [u8; 4]) with scenarios {
   with_tool(() => expect_model_followed(job.with_tolerances(percents)))
+}
+
+// The digests are of the charts that the program drew before parts had tolerances.
+test "with no tolerance above zero, the chart is what it always was" with scenarios {
+  (stock_list, digest) = each(
+    (
+      "5.6nH, 10nH, 3.3pF, 5.6pF",
+      "78e5058e99af45c5f4377b5380b9a3d49efacfa5bc1a2115368d295c383da3fa",
+    ),
+    ("1H", "bb19b5ff5f34b901156711a5575329aff5d14e1014b359f92e0781a8633a6607"),
+  )
+
+  with_tool(() => {
+    expect run_with_stock(five_steps, stock_list, "-b 840-880MHz").exit_code == 0
+    expect codec.hex(sha256.sha256(read_file("chart.svg") else "")) == digest
+  })
+}
+
+test "tolerances of zero change nothing in the report or the chart" (some_job: SomeJob)
+    with scenarios {
+  job = some_job.job()
+  command = "antenna -s stock -b {job.band_option()}"
+  with_tool(() => {
+    write_file("antenna", job.sweep_file())
+    write_file("stock", job.stock_file())
+    without = run_command(command)
+    expect run_command("{command} --tolerance 0%") == without
+    write_file("stock", job.stock_file().replace("H", "H ±0%").replace("F", "F +/- 0.0 pF"))
+    expect run_command("{command} --tolerance 10%") == without
+  })
 }
 
 // A line at 0 Hz, and where it goes among the data.
