@@ -1,4 +1,5 @@
 // Finds the pair of stocked parts that best matches an antenna across a band.
+import random
 import ./network { Corner, Element, Pair }
 import ./stock { Part }
 import ./sweep { Sample }
@@ -67,6 +68,18 @@ pub fn worst_mismatch(pair: Pair?, samples: [Sample], ohms: Quantity) -> F64 {
 
 // A corner of a pair's tolerances, and the position of a sample.
 pub data Trial { corner: Corner, at: Size }
+
+// This takes the elements apart, since making a pair of them would copy their tolerances.
+inline fn Trial.mismatch(
+  self,
+  first: Element,
+  second: Element,
+  samples: [Sample],
+  ohms: Quantity,
+) -> F64 {
+  exact = Pair { first: first.at(@corner.first), second: second.at(@corner.second) }
+  mismatch(exact, samples[@at], ohms)
+}
 
 // Returns the trial with the largest mismatch. If the samples are in order, a tie goes to the
 // lowest frequency, and then to the first corner.
@@ -160,7 +173,13 @@ pub fn recommend(samples: [Sample], ohms: Quantity, parts: [Part]) -> Verdict {
   limit = unmatched - min_improvement
   prove limit <= unmatched
   elements = placed(parts)
-  best = best_pair(samples, ohms, elements, limit)
+  is_all_exact = parts.all(part => part.is_exact())
+  best = if is_all_exact {
+    best_pair(samples, ohms, elements, limit)
+  } else {
+    scouted_best_pair(samples, ohms, elements, limit)
+  }
+
   prove every other: Pair {
     if uses_stock(other, parts) {
       is_listed(other.first, elements) and is_listed(other.second, elements)
@@ -168,8 +187,8 @@ pub fn recommend(samples: [Sample], ohms: Quantity, parts: [Part]) -> Verdict {
   }
 
   if best is some(pair) { return :fit(pair) }
-  if parts.all(part => part.is_exact()) { return :nothing_helps }
-  if_exact = best_pair(samples, ohms, placed(parts.map(part => part.marked())), limit)
+  if is_all_exact { return :nothing_helps }
+  if_exact = best_pair(samples, ohms, shuffled(placed(parts.map(part => part.marked()))), limit)
   if if_exact is none { :nothing_helps } else { :only_if_exact }
 }
 
@@ -185,22 +204,56 @@ fn placed(parts: [Part]) -> List<Element> {
     + parts.map(part => Element { placement: :parallel, part })
 }
 
+// No two of the elements do better than the pair, which is made of them and is below the limit. If
+// there's no pair, no two are below the limit.
+spec fn is_best(
+  best: Pair?,
+  samples: [Sample],
+  ohms: Quantity,
+  elements: [Element],
+  limit: F64,
+) -> Bool {
+  require not samples.is_empty()
+
+  lowest = if best is some(pair) { judged_mismatch(pair, samples, ohms) } else { limit }
+  (if best is some(pair) {
+    is_listed(pair.first, elements) and is_listed(pair.second, elements) and lowest < limit
+  })
+    and every first in elements {
+      every second in elements {
+        judged_mismatch(Pair { first, second }, samples, ohms) >= lowest
+      }
+    }
+}
+
+// Each pair that's the best so far is tried across the whole band. In a sorted stock list there can
+// be thousands of those, but in a shuffled one there are few.
+fn shuffled(elements: [Element]) -> List<Element> {
+  claim every element: Element { is_listed(element, result) == is_listed(element, elements) }
+
+  var mixed = copy elements, rng = random.new(0)
+  rng.shuffle(edit mixed)
+  mixed
+}
+
+// Returns what `best_pair` does. It searches twice, which pays where each pair has several corners:
+// in a shuffled order for the lowest figure, and then in the listed order to settle ties.
+fn scouted_best_pair(samples: [Sample], ohms: Quantity, elements: [Element], limit: F64) -> Pair? {
+  require not samples.is_empty(), not limit.is_nan()
+
+  claim is_best(result, samples, ohms, elements, limit)
+
+  scouted = try best_pair(samples, ohms, shuffled(elements), limit)
+  just_above = judged_mismatch(scouted, samples, ohms).nextafter(limit)
+  best_pair(samples, ohms, elements, just_above)
+}
+
 // Returns the pair whose judged figure is lowest, if that's below `limit`. A tie goes to the
 // pair that's tried first.
 fn best_pair(samples: [Sample], ohms: Quantity, elements: [Element], limit: F64) -> Pair? {
   require not samples.is_empty(), not limit.is_nan()
 
-  claim if result is some(pair) {
-    is_listed(pair.first, elements) and is_listed(pair.second, elements)
-  }
-
-  claim if result is some(pair) { judged_mismatch(pair, samples, ohms) < limit }
-  claim every first in elements {
-    every second in elements {
-      judged_mismatch(Pair { first, second }, samples, ohms)
-        >= if result is some(pair) { judged_mismatch(pair, samples, ohms) } else { limit }
-    }
-  }
+  claim is_best(result, samples, ohms, elements, limit)
 
   // The few trials that were the worst for earlier pairs rule out nearly every later pair, which
   // then needn't be tried across the whole band.
@@ -226,11 +279,9 @@ fn best_pair(samples: [Sample], ohms: Quantity, elements: [Element], limit: F64)
         judged_mismatch(Pair { first, second: b }, samples, ohms) >= to_beat
       }
 
-      pair = Pair { first, second }
-      if hardest.any(trial => mismatch(pair.at(trial.corner), samples[trial.at], ohms) >= to_beat) {
-        continue
-      }
+      if hardest.any(trial => trial.mismatch(first, second, samples, ohms) >= to_beat) { continue }
 
+      pair = Pair { first, second }
       worst = worst_trial(pair, samples, ohms)
       hardest.push_unique(worst)
       score = mismatch(pair.at(worst.corner), samples[worst.at], ohms)

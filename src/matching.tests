@@ -193,3 +193,18 @@ test "a tie goes to the lowest frequency before the limits count, even if it's r
   Trial { corner, at } = worst_trial(pair, samples, 50.0)
   expect tied.min() == (F64(samples[at].hertz), Int(corner.first), Int(corner.second))
 }
+
+// Most of these do nothing, so many pairs tie.
+test "scouting finds the same pair as the plain search, ties included" (
+  antenna: SomeLoad,
+  stocked: [SomePart; 3],
+  seed: u8,
+) {
+  var parts = stock.parse("1e17F ±5%, 1e17F ±1%, 1e16F, 1e17H ±5%, 1e16H ±5%")
+    + stocked.map(part => part.within(2))
+  var rng = random.new(seed)
+  rng.shuffle(edit parts)
+  (samples, limit) = ([antenna.load().sample(50.0)], each(0.3, 1.0))
+  expect scouted_best_pair(samples, 50.0, placed(parts), limit)
+    == best_pair(samples, 50.0, placed(parts), limit)
+}

@@ -26,3 +26,20 @@ grep -qF 'fit 8.2 nH in series, then 3.3 pF in parallel' report
 awk '{ print } NR > 1 { print "0 -1 0" }' antenna.s1p > with_zeros.s1p
 "$PROGRAM" with_zeros.s1p --stock stock.txt --band 800MHz-1GHz --out chart.svg 2> second_report
 echo 'Warning: Skipped 100,001 measurements at 0 Hz.' | cat report - | cmp - second_report
+
+# With a tolerance on every part, the same pair wins.
+"$PROGRAM" antenna.s1p --stock stock.txt --band 800MHz-1GHz --tolerance 1% --out chart.svg 2> report
+cat report
+grep -qF 'Limits:  worst reflection 0.0' report
+grep -qF 'fit 8.2 nH ±1% in series, then 3.3 pF ±1% in parallel' report
+[ "$(grep -c "class='corner' d='M[0-9.]*,[0-9.]* L" chart.svg)" = 4 ]
+
+# In this stock, pair after pair is a little better than the last. To try each of those across the
+# whole band would take minutes, where this takes about a second.
+awk 'BEGIN {
+  for (i = 1; i <= 500; i++) printf "%.3fnH ±2%%\n", 6 + i / 500
+  for (i = 1; i <= 500; i++) printf "%.5fpF ±0.05pF\n", 2 + i / 50000
+}' > rising.txt
+timeout 20 "$PROGRAM" antenna.s1p --stock rising.txt --band 800MHz-1GHz --out chart.svg 2> report
+cat report
+grep -qF 'Limits: ' report
