@@ -1,6 +1,6 @@
 // Finds the pair of stocked parts that best matches an antenna across a band.
 import random
-import ./network { Corner, Element, Pair }
+import ./network { Corner, Element, Pair, corners }
 import ./stock { Part }
 import ./sweep { Sample }
 import ./units { Quantity }
@@ -77,7 +77,12 @@ inline fn Trial.mismatch(
   samples: [Sample],
   ohms: Quantity,
 ) -> F64 {
+  require @at < samples.size
+
+  claim result <= judged_mismatch(Pair { first, second }, samples, ohms)
+
   exact = Pair { first: first.at(@corner.first), second: second.at(@corner.second) }
+  prove identical(exact, Pair { first, second }.at(@corner))
   mismatch(exact, samples[@at], ohms)
 }
 
@@ -94,12 +99,27 @@ pub fn worst_trial(pair: Pair, samples: [Sample], ohms: Quantity) -> Trial {
     }
   }
 
-  trials =
-    pair.corners().map(corner => Trial { corner, at: find_worst(pair.at(corner), samples, ohms) })
-  trials.max_by(trial => {
-    sample = samples[trial.at]
-    (mismatch(pair.at(trial.corner), sample, ohms), -sample.hertz)
-  }) else panic("a pair has a corner")
+  var worst = Trial { corner: corners[0], at: 0 }
+  var largest = mismatch(pair.at(corners[0]), samples[0], ohms)
+  for done, corner in corners {
+    invariant worst.at < samples.size
+      and identical(largest, mismatch(pair.at(worst.corner), samples[worst.at], ohms))
+    invariant every tried in corners[..done] {
+      if pair.has_corner(tried) {
+        every sample in samples { mismatch(pair.at(tried), sample, ohms) <= largest }
+      }
+    }
+
+    if not pair.has_corner(corner) { continue }
+    at = find_worst(pair.at(corner), samples, ohms)
+    here = mismatch(pair.at(corner), samples[at], ohms)
+    if here > largest or (here == largest and samples[at].hertz < samples[worst.at].hertz) {
+      worst = Trial { corner, at }
+      largest = here
+    }
+  }
+
+  worst
 }
 
 // What a pair is judged by, which is its worst reflection with each part at either limit.
@@ -111,6 +131,7 @@ pub fn judged_mismatch(pair: Pair, samples: [Sample], ohms: Quantity) -> F64 {
     every sample in samples { mismatch(pair.at(corner), sample, ohms) <= result }
   }
 
+  claim if pair.is_exact() { result == worst_mismatch(pair, samples, ohms) }
   claim any corner: Corner {
     any sample in samples { mismatch(pair.at(corner), sample, ohms) == result }
   }
@@ -153,6 +174,22 @@ pub fn recommend(samples: [Sample], ohms: Quantity, parts: [Part]) -> Verdict {
   claim if result is :nothing_helps | :only_if_exact {
     every other: Pair {
       if uses_stock(other, parts) {
+        judged_mismatch(other, samples, ohms) >= bare - min_improvement
+      }
+    }
+  }
+
+  // Tolerances are blamed just when some pair would help at its marked values.
+  claim if result is :only_if_exact {
+    any other: Pair {
+      uses_stock(other, parts.map(part => part.marked()))
+        and judged_mismatch(other, samples, ohms) < bare - min_improvement
+    }
+  }
+
+  claim if result is :nothing_helps {
+    every other: Pair {
+      if uses_stock(other, parts.map(part => part.marked())) {
         judged_mismatch(other, samples, ohms) >= bare - min_improvement
       }
     }

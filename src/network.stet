@@ -20,10 +20,18 @@ pub fn Pair.is_exact(self) -> Bool { @first.part.is_exact() and @second.part.is_
 // of the reflected wave. That wave is linear in each part's immittance, so it's largest at an end.
 pub data Corner { first: Limit, second: Limit }
 
-// Returns the corners that have to be tried, with low before high, and the first part first.
-pub fn Pair.corners(self) -> List<Corner> {
-  @first.part.limits()
-    .flat_map(first => @second.part.limits().map(second => Corner { first, second }))
+// Low comes before high, and the first part counts first.
+pub const corners = [
+  Corner { first: :low, second: :low },
+  Corner { first: :low, second: :high },
+  Corner { first: :high, second: :low },
+  Corner { first: :high, second: :high },
+]
+
+// An exact part is the same at both limits, so only its low one counts.
+pub fn Pair.has_corner(self, corner: Corner) -> Bool {
+  (corner.first is :low or not @first.part.is_exact())
+    and (corner.second is :low or not @second.part.is_exact())
 }
 
 pub fn Element.at(self, limit: Limit) -> Element {
@@ -32,6 +40,11 @@ pub fn Element.at(self, limit: Limit) -> Element {
 
 // Returns the pair with an exact part at each of these limits.
 pub fn Pair.at(self, corner: Corner) -> Pair {
+  claim result.first.placement == @first.placement
+    and identical(result.first.part, @first.part.at(corner.first))
+  claim result.second.placement == @second.placement
+    and identical(result.second.part, @second.part.at(corner.second))
+
   Pair { first: @first.at(corner.first), second: @second.at(corner.second) }
 }
 

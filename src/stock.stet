@@ -24,15 +24,17 @@ pub Part is Shown {
 
 pub type Limit = low | high
 
-// Returns the limits that have to be tried. An exact part is the same at both.
-pub fn Part.limits(self) -> List<Limit> {
-  if @is_exact() { [:low] } else { [:low, :high] }
-}
-
 pub fn Part.marked(self) -> Part { Part { kind: @kind, value: @value } }
 
 // Returns an exact part whose value is at this limit.
 pub fn Part.at(self, limit: Limit) -> Part {
+  claim result.kind == @kind and result.tolerance is none
+  claim if @tolerance is some(Tolerance { low, high, .. }) {
+    result.value == if limit is :low { low } else { high }
+  } else {
+    identical(result, self)
+  }
+
   value = match limit {
     :low => @tolerance?.low
     :high => @tolerance?.high

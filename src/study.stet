@@ -154,6 +154,16 @@ fn limit_name(part: Part, limit: Limit) -> Str {
 }
 
 fn Study.limits_line(self, pair: Pair) -> Text {
+  spec judged = @judged(pair)
+  spec first = if pair.first.part.tolerance is none { "exact" } else { judged.corner.first.name }
+  spec second = if pair.second.part.tolerance is none { "exact" } else { judged.corner.second.name }
+
+  claim if pair.first.part.tolerance is none and pair.second.part.tolerance is none {
+    result == ""
+  } else {
+    result == "Limits:  {judged.worst}, part 1 {first}, part 2 {second}\n"
+  }
+
   if pair.is_exact() { return "" }
   Judged { worst, corner } = @judged(pair)
   "Limits:  {worst}, part 1 {limit_name(pair.first.part, corner.first)},"

@@ -60,7 +60,7 @@ pub fn draw(found: Study, pair: Pair?) -> Html {
 
 // Draws the band at each combination of the pair's limits, and the circle that holds them all.
 pub fn draw_limits(found: Study, pair: Pair) -> Html {
-  traces: List<Html> = pair.corners().map(corner => {
+  traces: List<Html> = network.corners.filter(corner => pair.has_corner(corner)).map(corner => {
     "<path class='corner' d='{outline(reflections(found, pair.at(corner), found.in_band))}'/>\n"
   })
 
