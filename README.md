@@ -22,8 +22,8 @@ Without `--out`, the SVG goes to standard output. The report always goes to stan
 - **The band** is written as `850-886MHz` or `900MHz-1.1GHz`.
 
 Every two values are tried in both orders, with each in series or in parallel. The parts are taken
-to be ideal, so measure again once they're fitted. If no pair helps, the report says so, and the
-chart shows the bare sweep.
+to be ideal apart from their tolerances, so measure again once they're fitted. If no pair helps, the
+report says so, and the chart shows the bare sweep.
 
 The report and the chart both warn of a band that reaches past the sweep, a reflection above 1, a
 band that has some width but fewer than five different measured frequencies, and measurements that
@@ -33,17 +33,38 @@ The exit code is 0 if a chart was made, with or without a pair. It's 1 for a fau
 band with no measurements, 2 for a wrong option or a file that can't be read, and 3 if the chart
 can't be written.
 
+## Tolerances
+A stock entry may end with `±` or `+/-`, and then a percentage or an amount in the part's own unit,
+as in `10nH ±5%, 2.2 nH +/- 0.1 nH, 1.8pF±100fF`. `--tolerance 5%` applies to every entry that has
+none of its own. A part with no tolerance, or one of zero, is exact.
+
+A pair is judged by its worst reflection in the band, with each part at either limit. No value
+between the limits reflects more. `Matched:` is at the marked values, and unless both parts are
+exact, the judged figure follows it. With `--tolerance 10%`, the report above ends:
+
+    Matched: worst reflection 0.279 at 886 MHz (SWR 1.77, return loss 11.1 dB)
+    Limits:  worst reflection 0.312 at 886 MHz (SWR 1.91, return loss 10.1 dB), part 1 high, part 2 high
+    From the antenna, fit 15 pF ±10% in series, then 6.8 nH ±10% in parallel.
+
+The chart then adds a faint trace of the band for each combination of limits, and a dotted circle at
+the judged reflection. If only exact parts would help, the report says so, and offers no pair.
+
 ## What's proved
 For any sweep, band and stock list that have been read, at any reference impedance:
-- Both parts of an offered pair are on the stock list.
-- A pair is judged by its worst reflection over exactly the measurements in the band, edges included.
-- An offered pair's worst reflection is below the bare antenna's, by more than 0.001.
+- Both parts of an offered pair are on the stock list, with their tolerances.
+- A pair is judged by its worst reflection over exactly the measurements in the band, edges included,
+  and every combination of its parts' limits. That no value between the limits is worse, even the
+  marked one, is only tested.
+- An offered pair's judged figure is below the bare antenna's worst reflection, by more than 0.001.
 - No other pair from the stock has a lower one.
-- If any pair would beat the bare antenna by that margin, one is offered, unless the antenna reflects
-  all its power somewhere in the band.
+- If any pair's judged figure would beat the bare antenna by that margin, one is offered, unless the
+  antenna reflects all its power somewhere in the band.
+- Otherwise, the search blames the tolerances exactly when a pair would do that at its marked values.
 - A run that succeeds prints a report that names that pair, in order, or says that there's none. Its
-  worst reflections are those that the pair was judged by, rounded to three places, and each comes
-  with a frequency in the band where it occurs.
+  worst reflections are those of the bare antenna and the marked values, rounded to three places, and
+  each comes with a frequency in the band where it occurs.
+- Unless both parts are exact, that report has a `Limits:` line with the judged figure, and a
+  frequency and limits at which it occurs.
 - If the band's edges differ, and it holds fewer than five different measured frequencies, that
   report has a warning that says how many.
 - A run that succeeds has written its output once, to `--out` if that's given. No other file is
@@ -51,24 +72,33 @@ For any sweep, band and stock list that have been read, at any reference impedan
 
 The proofs are about runs that don't panic, and they stop at three places:
 - **The input.** They start from what the readers of the files and the command line return. Of those,
-  it's only proved that a sweep is in order of frequency, and isn't empty.
+  it's only proved that a sweep is in order of frequency, and isn't empty. Working out a part's
+  limits is a reader's job.
 - **The physics.** They're about the reflections that the program computes, and not the formulas.
-- **The output.** They don't cover how a value or a frequency is spelled, the band's line, the SWR,
-  the return loss, the reason given for offering no pair, or when any other warning is given. The
-  chart is proved to be given the same result as the report, but not to show it, or to be what's
-  written.
+- **The output.** They don't cover how a value, a tolerance or a frequency is spelled, the band's
+  line, the SWR, the return loss, the words of the reason for offering no pair, or when any other
+  warning is given. The chart is proved to be given the same result as the report, but not to show
+  it, or to be what's written.
 
 ## What's only tested
 - The circuit's formulas and the arcs, against a separate model and a textbook's example.
-- Reading the two files and the options, and printing each value without rounding.
+- That no values within the tolerances reflect more than the judged figure, against that model. The
+  argument for it is beside `Corner` in src/network.stet.
+- Reading the two files and the options, working out each part's limits, and printing each value and
+  tolerance without rounding.
 - Whole runs, against that model, with reference impedances from 1 to 320 ohms. The report's figures,
-  both sweeps, the arcs, the grid's labels and the panel are read back from what the command prints.
+  both sweeps, the arcs, the limits' traces and circle, the grid's labels and the panel are read back
+  from what the command prints.
+- That tolerances of zero change nothing, and that two charts of exact parts are byte for byte what
+  they were before parts had tolerances.
 - That the lines of the drawn grid stay 6 pixels from their neighbors, and end on a crossing line.
 - That adding measurements at 0 Hz changes nothing in the report or the chart but their warning.
 - The other warnings, and that no other band is called thinly measured. That the panel shows each
   warning, set apart, and has room for all four.
 - How a tie is settled, the frequency of the arcs, and the drawing of the circuit.
-- Size: 100,001 measurements with 1,000 parts, which take under a second. The search grows with the
-  square of the stock list, and 10,000 parts took about 15 seconds when timed by hand.
+- Size: 100,001 measurements with 1,000 parts, which take under a second, with tolerances or
+  without. The search grows with the square of the stock list, and 10,000 exact parts took
+  about 15 seconds when timed by hand. A stock of exact parts in hundreds of tiny, rising steps can
+  take longer than that.
 
 Indexes and ranges that the compiler couldn't prove safe are checked at run time.
