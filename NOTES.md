@@ -1,7 +1,7 @@
 # Notes
 
 ## Open questions about the spec
-None.
+- What should a `--span` do that cuts into the band, or misses it? The span's ticket leaves out every measurement outside the span, but SPEC.md and rule 2 judge a pair at every measured frequency in the band. For now rule 2 wins: the band's measurements always stay, and aren't counted as left out. The other way to keep rule 2 would be to refuse such a span.
 
 ## Rules that must always hold
 1. I'm only told to fit parts that are on my stock list, and their values and tolerances are printed without rounding.
@@ -14,7 +14,9 @@ None.
 8. Adding measurements at 0 Hz to my sweep changes nothing in the report or the chart, apart from the warning that they were skipped.
 9. If my band has any width and was judged on fewer than five different frequencies, both the report and the chart tell me so.
 10. With my parts anywhere within their tolerances, no measured frequency in the band reflects more than the judged figure, which beats my bare antenna.
-11. With no tolerance above zero, the report and the chart are exactly as they were before parts had tolerances.
+11. With no tolerance above zero, and nothing left out by `--span`, the report and the chart are exactly as they were before parts had tolerances.
+12. If `--span` left any measurement out, both the report and the chart tell me how many.
+13. Without `--span`, or with one that leaves nothing out, the report and the chart are exactly as they were before there were spans.
 
 ## Other rules
 - A pair's judged figure has to be below the bare antenna's worst reflection by more than 0.001, even where less would help a very short antenna.
@@ -31,8 +33,11 @@ None.
 - If pairs tie, series comes before parallel, and then the value that's listed first. The part at the antenna is compared first. Rounding can decide between pairs that only tie on paper.
 - The arcs are drawn at the measurement nearest the middle of those in the band.
 - A grid label is rounded to two places, or to as many more as it takes to keep four digits.
-- A band that reaches past the sweep is judged on what was measured, with a warning.
-- A reflection above 1 gets a warning. One of 1 or more in the band, to within 1e-12, means that no pair is offered, since every measurement there counts.
+- `--span` is written as `--band` is, and leaves out each measurement that's outside both the span and the band. Those on an edge stay. A span may reach past the sweep, or hold no measurements, with no warning. A bad line is refused even outside it.
+- If anything was left out, a `Span:` line follows `Band:` with the span and the count, and the panel gives both. The picture grows taller if its panel then needs that. A repeated frequency counts each time. Measurements at 0 Hz don't count, and keep their own warning.
+- Both sweeps are drawn only through the measurements that stay. If some were left out between the span and the band, the trace has a break there.
+- A band that reaches past the sweep is judged on what was measured, with a warning. The whole file decides that, whatever the span.
+- A reflection above 1 gets a warning, which counts only the measurements that stay. One of 1 or more in the band, to within 1e-12, means that no pair is offered, since every measurement there counts.
 - A band whose edges differ, and that holds from one to four different measured frequencies, gets a warning with that count, whether or not a pair is offered. A repeated frequency counts once there, though the `Band:` line counts every measurement.
 - A measurement whose frequency is written as exactly zero, such as `-0.0` or `0.000E+09`, is skipped, and one warning gives the count. Its line still has to follow the option line and have two numbers, whose values play no part. As on any line, `nan`, `inf` and `1e999` don't count as numbers.
 - The warnings come in this order: a band past the sweep, a reflection above 1, a thinly measured band, and measurements at 0 Hz. None changes the exit code. The chart's panel sets each apart from the next, and has room for all four.
@@ -41,6 +46,6 @@ None.
 - In either file, a line ends with any of Unicode's line breaks: LF, CR LF, CR, VT, FF, NEL, or the line or paragraph separator.
 - A last line with no line end is read as it is, with no warning.
 - A sweep needs exactly one option line, before its data. An empty sweep or stock list is refused, and so is a sweep that only has measurements at 0 Hz.
-- Frequencies, values and the reference impedance have to be from 1e-18 to 1e18, and a reflection at most 1e18, so that the arithmetic can't overflow. So `--band` can't start at 0, and a measurement at `-1` or `1e-999` is refused with its line's number.
+- Frequencies, values and the reference impedance have to be from 1e-18 to 1e18, and a reflection at most 1e18, so that the arithmetic can't overflow. So `--band` and `--span` can't start at 0, and a measurement at `-1` or `1e-999` is refused with its line's number.
 - `--out` may not name an input file.
-- An option may only be given once, so a run has one stock list and one band.
+- An option may only be given once, so a run has one stock list, one band and at most one span.
