@@ -1,4 +1,4 @@
-// The range of frequencies to match.
+// A range of frequencies, such as the band to match or the span to show.
 import ./sweep { Sample, Sweep }
 import ./units { Quantity }
 
@@ -24,6 +24,8 @@ pub Band is FromText {
   }
 }
 
+pub fn Band.has(self, hertz: Quantity) -> Bool { @low <= hertz <= @high }
+
 // Returns the samples that were measured in this band, edges included.
 pub fn Band.samples(self, measured: Sweep) -> List<Sample> {
   claim every sample in result { sample.hertz >= @low and sample.hertz <= @high }
@@ -35,7 +37,7 @@ pub fn Band.samples(self, measured: Sweep) -> List<Sample> {
     sample.hertz < @low or sample.hertz > @high or any kept in result { identical(kept, sample) }
   }
 
-  measured.samples.filter(sample => @low <= sample.hertz <= @high)
+  measured.samples.filter(sample => @has(sample.hertz))
 }
 
 // Returns the band from the lowest of these frequencies to the highest.

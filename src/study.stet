@@ -7,15 +7,16 @@ import ./sweep { Sample, Sweep }
 import ./units { Quantity }
 
 pub type Study {
-  pub readonly measured: Sweep,
+  pub readonly measured: Sweep,  // The whole file, whatever the span.
   pub readonly band: Band,
+  pub readonly span: Band?,
   pub readonly in_band: List<Sample>,
   pub readonly verdict: Verdict,
 }
   claim identical(@in_band, @band.samples(@measured)) and not @in_band.is_empty()
 
 // Returns none if nothing was measured in the band.
-pub fn Study.of(take measured: Sweep, band: Band, parts: [Part]) -> Study? {
+pub fn Study.of(take measured: Sweep, band: Band, parts: [Part], span: Band? = none) -> Study? {
   claim (result is none) == band.samples(old measured).is_empty()
   claim if result is some(found) {
     identical(found.measured, old measured) and identical(found.band, band)
@@ -55,7 +56,13 @@ pub fn Study.of(take measured: Sweep, band: Band, parts: [Part]) -> Study? {
   in_band = band.samples(measured)
   if in_band.is_empty() { return none }
   verdict = matching.recommend(in_band, measured.reference_ohms, parts)
-  Study { measured, band, in_band, verdict }
+  Study { measured, band, span, in_band, verdict }
+}
+
+// A pair is judged at every measurement in the band, so those stay even if they're outside the
+// span.
+pub fn Study.is_left_out(self, sample: Sample) -> Bool {
+  @span is some(span) and not span.has(sample.hertz) and not @band.has(sample.hertz)
 }
 
 pub fn Study.pair(self) -> Pair? {
@@ -176,6 +183,18 @@ pub fn Study.band_text(self) -> Text {
   "{@band}, {@in_band.size.with_noun("measurement", "measurements")}"
 }
 
+// Returns none if nothing was left out.
+pub fn Study.span_text(self) -> Text? {
+  span = try @span
+  count = @measured.samples.count(sample => @is_left_out(sample))
+  if count == 0 { return none }
+  "{span}, {count.with_noun("measurement", "measurements")} left out"
+}
+
+fn Study.span_line(self) -> Text {
+  if @span_text() is some(text) { "Span:    {text}\n" } else { "" }
+}
+
 pub fn Study.advice(self) -> Text {
   claim if @pair() is some(Pair { first, second }) {
     result
@@ -239,8 +258,10 @@ pub fn Study.warnings(self) -> List<Text> {
     found.push("The band reaches past the sweep, so only {spanning(@in_band)} was judged.")
   }
 
-  active =
-    @measured.samples.count(sample => sample.reflection.magnitude() > 1.0 + matching.rounding)
+  active = @measured.samples.count(sample => {
+    not @is_left_out(sample) and sample.reflection.magnitude() > 1.0 + matching.rounding
+  })
+
   if active > 0 {
     count = active.with_noun("measurement", "measurements")
     found.push("The reflection is above 1 in {count}, so check the calibration.")
@@ -261,7 +282,7 @@ pub fn Study.warnings(self) -> List<Text> {
 }
 
 pub fn Study.report(self) -> Text {
-  spec head = "Band:    {@band_text()}\nBare:    {@worst(none)}\n"
+  spec head = "Band:    {@band_text()}\n{@span_line()}Bare:    {@worst(none)}\n"
 
   claim if @pair() is some(pair) {
     result.starts_with("{head}Matched: {@worst(pair)}\n{@limits_line(pair)}{@advice()}")
@@ -272,7 +293,7 @@ pub fn Study.report(self) -> Text {
   // The report ends with all the warnings, each on its own line.
   claim result.ends_with(@warnings().map(warning => "\nWarning: {warning}").join(""))
 
-  var text = "Band:    {@band_text()}\nBare:    {@worst(none)}\n"
+  var text = "Band:    {@band_text()}\n{@span_line()}Bare:    {@worst(none)}\n"
   if @pair() is some(pair) { text.add("Matched: {@worst(pair)}\n{@limits_line(pair)}") }
   text.add(@advice())
   text + @warnings().map(warning => "\nWarning: {warning}").join("")

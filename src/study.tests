@@ -1,9 +1,11 @@
 import ./stock
 import ./touchstone
 
-fn study_of(measurements: Str, band: Str) -> Study {
+fn band_of(text: Str) -> Band { Band.read(text) else panic("that's a band") }
+
+fn study_of(measurements: Str, band: Str, span: Str? = none) -> Study {
   measured = touchstone.parse("# MHz RI\n{measurements}")
-  Study.of(measured, Band.read(band) else panic("that's a band"), stock.parse("39nH, 27pF"))
+  Study.of(measured, band_of(band), stock.parse("39nH, 27pF"), span.map(band_of))
     else panic("the band has samples")
 }
 
@@ -62,4 +64,49 @@ test "each measurement of a repeated frequency counts" {
 test "only a reflection within 1e-12 of 1 counts as total" {
   expect study_of("100 0.9999999999995 0", "100-100MHz").verdict == :total_reflection
   expect study_of("100 0.999999999998 0", "100-100MHz").verdict == :nothing_helps
+}
+
+test "a span leaves out what's beyond its edges, and the report says how many" {
+  (span, line) = each(
+    ("10-899.999MHz", "Span:    10 MHz - 899.999 MHz, 1 measurement left out"),
+    ("10.001-900MHz", "Span:    10.001 MHz - 900 MHz, 1 measurement left out"),
+    ("0.1-0.11GHz", "Span:    100 MHz - 110 MHz, 2 measurements left out"),
+  )
+
+  without = study_of(uneven, "100-110MHz").report()
+  expect study_of(uneven, "100-110MHz", span).report() == without.replace("Bare:", "{line}\nBare:")
+}
+
+test "a span that leaves nothing out isn't mentioned" {
+  expect study_of(uneven, "100-110MHz", each("10-900MHz", "1Hz-6GHz")).report()
+    == study_of(uneven, "100-110MHz").report()
+}
+
+test "a repeated frequency is left out each time, and one at 0 Hz is only skipped" {
+  found = study_of("0 1 0\n10 0 0\n{uneven}", "100-110MHz", "100-900MHz")
+  expect found.span_text() == "100 MHz - 900 MHz, 2 measurements left out"
+  expect found.warnings() == ["Skipped 1 measurement at 0 Hz."]
+}
+
+test "a reflection above 1 is only warned of where it stays" {
+  measurements = "90 1.001 0\n100 -0.25 0\n110 0 -2"
+  expect study_of(measurements, "100-100MHz", "91-109MHz").warnings().is_empty()
+  expect study_of(measurements, "100-100MHz", each("90-109MHz", "91-110MHz")).warnings()
+    == ["The reflection is above 1 in 1 measurement, so check the calibration."]
+}
+
+test "the whole file decides whether the band reaches past the sweep" {
+  expect study_of(uneven, "99-111MHz", "99-111MHz").warnings().is_empty()
+  expect study_of(uneven, "99-901MHz", "99-901MHz").warnings()
+    == ["The band reaches past the sweep, so only 100 MHz - 900 MHz was judged."]
+}
+
+test "a span that cuts into the band, or misses it, can't hide the band's worst measurement" {
+  measurements = "90 0 0\n100 -0.25 0\n101 -0.25 0\n102 1.01 0\n110 0 0"
+  found = study_of(measurements, "100-102MHz", each("100-101MHz", "95-100MHz", "1-2GHz"))
+  without = study_of(measurements, "100-102MHz")
+  expect found.verdict == :total_reflection
+  expect found.worst(none) == Worst { reflection: 1.01, hertz: 102e6 }
+  expect found.band_text() == without.band_text() and found.warnings() == without.warnings()
+  expect (found.span_text() else "").ends_with(", 2 measurements left out")
 }
