@@ -4,10 +4,10 @@ import ./stock
 import ./svg_reader
 import ./touchstone
 
-fn chart_of(measurements: Str, stock_list: Str = "39nH, 27pF") -> Text {
+fn chart_of(measurements: Str, stock_list: Str = "39nH, 27pF", span: Band? = none) -> Text {
   measured = touchstone.parse("# MHz RI\n{measurements}")
   band = Band { low: 100e6, high: 101e6 }
-  draw(Study.of(measured, band, stock.parse(stock_list)) else panic("the band has samples"))
+  draw(Study.of(measured, band, stock.parse(stock_list), span) else panic("the band has samples"))
 }
 
 test "a match shows both sweeps, both arcs, the circuit and the figures" {
@@ -76,12 +76,12 @@ test "the panel has room for a pair and both warnings" {
 }
 
 // Every number has as many digits as it can, so each paragraph takes as many lines as it ever does.
-fn tallest_chart(tolerance: Str) -> Text {
+fn tallest_chart(tolerance: Str, span: Band?) -> Text {
   in_band = "100.00000000000003 -0.25 0\n100.99999999999999 -0.25 0\n".repeat(5000)
-  measured = touchstone.parse("# MHz RI R 50.000000000000014\n0 1 0\n{in_band}110 2 0")
+  measured = touchstone.parse("# MHz RI R 50.000000000000014\n0 1 0\n{in_band}110 2 0\n120 0 0")
   band = Band.read("100.00000000000001-101.00000000000001MHz") else panic("that's a band")
   parts = stock.parse("39.000000000000014nH{tolerance}, 27.000000000000014pF{tolerance}")
-  draw(Study.of(measured, band, parts) else panic("the band has samples"))
+  draw(Study.of(measured, band, parts, span) else panic("the band has samples"))
 }
 
 // Returns the baseline and the text of each line of the warnings.
@@ -98,10 +98,11 @@ fn warning_lines(svg: Str) -> List<(F64, Text)> {
 
 test "four warnings are set apart, and stay inside the picture below the tallest panel" {
   (tolerance, advice_lines) = each(("", 3), (" ±1.2345678901234567%", 4))
-  svg = tallest_chart(tolerance)
+  (span, span_lines) = each((none, 0), (Band.read("99.99999999999997-110.00000000000001MHz"), 3))
+  svg = tallest_chart(tolerance, span)
   picture = svg_reader.read(svg)
   expect svg.contains("<polyline")
-  expect picture.panel_texts("quiet").size == 3 + 2
+  expect picture.panel_texts("quiet").size == 3 + span_lines + 2
   expect picture.panel_texts("strong").find("Worst in band") == advice_lines
 
   // The font is 15 pixels high, and its descenders reach 4 below the baseline.
@@ -122,6 +123,18 @@ test "with everyday numbers, the limits and four warnings fit in the usual pictu
   expect svg.contains(">Limits<") and lines.count(((_, text)) => text.ends_with(".")) == 4
   expect svg_reader.read(svg).shapes[0].get("viewBox") == "0 0 1300 920"
   expect lines.all(((baseline, _)) => baseline + 4.0 <= 920.0)
+}
+
+test "the panel gives the span and the count, below the band" {
+  svg = chart_of(
+    "80 0 0\n90 0 0\n100 -0.25 0\n101 -0.25 0\n110 0 0",
+    each("39nH, 27pF", "39nH ±5%, 27pF", "1H"),
+    Band.read("85-105MHz"),
+  )
+
+  expect svg_reader.read(svg).panel_texts("quiet").join(" ")
+    == "100 MHz - 101 MHz, 2 measurements Span: 85 MHz - 105 MHz, 2 measurements left out"
+      + " The grid is in ohms, centered on 50 Ω."
 }
 
 fn are_tags_balanced(svg: Str) -> Bool {

@@ -44,13 +44,22 @@ fn reflections(found: Study, pair: Pair?, samples: [Sample]) -> List<Complex> {
   samples.map(sample => network.seen_reflection(pair, sample, found.measured.reference_ohms))
 }
 
+// Measurements that were left out between the span and the band leave a break too.
+fn sweep_outline(found: Study, pair: Pair?) -> Text {
+  stretches = found.measured.samples.split_where(sample => found.is_left_out(sample))
+  stretches
+    .map(stretch => outline(reflections(found, pair, stretch)))
+    .filter(steps => not steps.is_empty())
+    .join(" ")
+}
+
 // Draws the sweep that the radio sees with this pair fitted, or with none.
 pub fn draw(found: Study, pair: Pair?) -> Html {
   in_band = reflections(found, pair, found.in_band)
   """
     <g class="{if pair is none { "bare" } else { "matched" }}">
     {ring("worst", found.worst(pair).reflection)}
-    <path class="sweep" d="{outline(reflections(found, pair, found.measured.samples))}"/>
+    <path class="sweep" d="{sweep_outline(found, pair)}"/>
     <path class="band" d="{outline(in_band)}"/>
     {marker("low", in_band[0])}
     {marker("high", in_band[in_band.size - 1])}

@@ -41,3 +41,18 @@ test "the worst reflection's circle is only drawn inside the rim" {
     Study.of(measured, Band { low: 100e6, high: 100e6 }, []) else panic("the band has samples")
   expect draw(found, none).text().contains("'worst'") == (reflection < 1.0)
 }
+
+test "a sweep is drawn through what stays, with a break where measurements were left out" {
+  measured =
+    touchstone.parse("# MHz RI\n70 0.1 0\n80 0.2 0\n90 0.3 0\n100 0.4 0\n110 0.5 0\n120 0.6 0")
+  (low, high, expected) = each(
+    (90e6, 110e6, "M585.00,460.00 L585.00,460.00 L625.00,460.00 L665.00,460.00"),
+    (80e6, 90e6, "M545.00,460.00 L545.00,460.00 L585.00,460.00 L625.00,460.00"),
+    (80e6, 80e6, "M545.00,460.00 L545.00,460.00 M625.00,460.00 L625.00,460.00"),
+    (1e9, 2e9, "M625.00,460.00 L625.00,460.00"),
+  )
+
+  found = Study.of(measured, Band { low: 100e6, high: 100e6 }, [], Band { low, high })
+    else panic("the band has samples")
+  expect sweep_outline(found, none) == expected
+}
