@@ -16,6 +16,7 @@ data Options {
   sweep: cli.File,         // the antenna's sweep, as a one-port Touchstone file
   stock: cli.File,         // the values in stock, such as 4.7nH, 10pF ±5%
   band: Band,              // the frequencies to match, such as 863-870MHz
+  span: Band?,             // leave out what's outside this and the band, such as 800MHz-1GHz
   tolerance: Percentage?,  // for each value that has none of its own, such as 5%
   out: cli.File?,          // where to save the SVG, in place of standard output
 }
@@ -24,6 +25,7 @@ Options is cli.Cli {
   sweep as "SWEEP",
   stock as "-s --stock FILE",
   band as "-b --band LOW-HIGH",
+  span as "--span LOW-HIGH",
   tolerance as "--tolerance PERCENT",
   out as "-o --out FILE"
 }
@@ -61,9 +63,10 @@ fn refuse_to_overwrite(out: Path, input: Path) {
 
 fn run(options: Options) {
   // What's drawn and reported is the study of the sweep and the stock that were read, in the user's
-  // band.
-  claim before Study.of(measured, band, parts) {
+  // band and span.
+  claim before Study.of(measured, band, parts, span) {
     identical(band, options.band)
+      and identical(span, options.span)
       and any load<Sweep>(path, _, _) returned loaded {
         path == options.sweep.path() and identical(loaded, measured)
       }
@@ -100,7 +103,7 @@ fn run(options: Options) {
   parts =
     load(options.stock.path(), options.stock.text(), text => stock.parse(text, options.tolerance))
   swept = spanning(measured.samples)
-  found = Study.of(measured, options.band, parts) else fail Failure.bad_input(
+  found = Study.of(measured, options.band, parts, options.span) else fail Failure.bad_input(
     "nothing was measured in the band {options.band}; the sweep spans {swept}"
   )
 

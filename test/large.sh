@@ -27,6 +27,14 @@ awk '{ print } NR > 1 { print "0 -1 0" }' antenna.s1p > with_zeros.s1p
 "$PROGRAM" with_zeros.s1p --stock stock.txt --band 800MHz-1GHz --out chart.svg 2> second_report
 echo 'Warning: Skipped 100,001 measurements at 0 Hz.' | cat report - | cmp - second_report
 
+# A span leaves out 25,000 measurements at each end, and nothing if it holds them all.
+"$PROGRAM" antenna.s1p --stock stock.txt --band 800MHz-1GHz --span 800MHz-1GHz > whole.svg 2> second_report
+"$PROGRAM" antenna.s1p --stock stock.txt --band 800MHz-1GHz | cmp - whole.svg
+cmp report second_report
+"$PROGRAM" antenna.s1p --stock stock.txt --band 860-876MHz --span 850-950MHz --out chart.svg 2> report
+grep -qF 'Span:    850 MHz - 950 MHz, 50,000 measurements left out' report
+grep -q "class='quiet'.*50,000" chart.svg
+
 # With a tolerance on every part, the same pair wins.
 "$PROGRAM" antenna.s1p --stock stock.txt --band 800MHz-1GHz --tolerance 1% --out chart.svg 2> report
 cat report

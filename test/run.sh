@@ -24,9 +24,11 @@ echo '10nH, 39nH, 10pF, 33pF' > stock.txt
 expect_exit 0 "$PROGRAM" whip.s1p --stock stock.txt --band 100-100MHz
 expect_text err 'fit 39 nH in series, then 33 pF in parallel'
 
-# The option's value isn't taken for the sweep, which is the only operand that may be read.
+# An option's value isn't taken for the sweep, which is the only operand that may be read.
 expect_exit 0 "$PROGRAM" --tolerance 5% whip.s1p --stock stock.txt --band 100-100MHz
 expect_text err 'fit 39 nH ±5% in series, then 33 pF ±5% in parallel'
+expect_exit 0 "$PROGRAM" --span 90-110MHz whip.s1p --stock stock.txt --band 100-100MHz
+expect_text err 'fit 39 nH in series, then 33 pF in parallel'
 
 # An input is never replaced, even under another name.
 ln -s whip.s1p soft_link
