@@ -132,9 +132,12 @@ test "the panel gives the span and the count, below the band" {
     Band.read("85-105MHz"),
   )
 
-  expect svg_reader.read(svg).panel_texts("quiet").join(" ")
-    == "100 MHz - 101 MHz, 2 measurements Span: 85 MHz - 105 MHz, 2 measurements left out"
-      + " The grid is in ohms, centered on 50 Ω."
+  expect svg_reader.read(svg).panel_texts("quiet") == [
+    "100 MHz - 101 MHz, 2 measurements",
+    "Span: 85 MHz - 105 MHz,",
+    "2 measurements left out",
+    "The grid is in ohms, centered on 50 Ω.",
+  ]
 }
 
 fn are_tags_balanced(svg: Str) -> Bool {

@@ -117,7 +117,11 @@ pub fn draw(found: Study) -> (List<Html>, Int) {
   var column = Column {}
   column.add(36, "<text class='title' y='22'>Antenna match</text>")
   column.add_paragraph("quiet", found.band_text())
-  if found.span_text() is some(text) { column.add_paragraph("quiet", "Span: {text}") }
+  if found.span_text() is some(text) {
+    // The count gets its own line, or it could wrap as "4 measurements left".
+    column.add_paragraph("quiet", "Span: {text.replace(", ", ",\n")}")
+  }
+
   column.add_paragraph(
     "quiet",
     "The grid is in ohms, centered on {units.format(found.measured.reference_ohms, "Ω")}.",

@@ -33,7 +33,7 @@ echo 'Warning: Skipped 100,001 measurements at 0 Hz.' | cat report - | cmp - sec
 cmp report second_report
 "$PROGRAM" antenna.s1p --stock stock.txt --band 860-876MHz --span 850-950MHz --out chart.svg 2> report
 grep -qF 'Span:    850 MHz - 950 MHz, 50,000 measurements left out' report
-grep -q "class='quiet'.*50,000" chart.svg
+grep -qF '>50,000 measurements left out<' chart.svg
 
 # With a tolerance on every part, the same pair wins.
 "$PROGRAM" antenna.s1p --stock stock.txt --band 800MHz-1GHz --tolerance 1% --out chart.svg 2> report
