@@ -33,7 +33,7 @@ fn Chart.expect_trace(self, drawn: [Point], loads: [Load], fitted: [Element]) {
 
 fn Chart.expect_sweep(self, group: Str, job: Job, fitted: [Element]) {
   in_band = job.in_band()
-  @expect_trace(@picture.only("sweep", group).points(), job.loads, fitted)
+  @expect_trace(@picture.only("sweep", group).points(), job.staying(), fitted)
   @expect_trace(@picture.only("band", group).points(), in_band, fitted)
   expect is_at(@picture.only("low", group).circle().center, @place_of(in_band[0], fitted))
   expect is_at(@picture.only("high", group).circle().center, @place_of(in_band[4], fitted))
@@ -114,10 +114,16 @@ fn figures(line: Str) -> List<Text> {
   ]
 }
 
-fn Chart.expect_panel(self, fitted: [Element], report: Str) {
-  lines = report.lines()
+fn Chart.expect_panel(self, job: Job, fitted: [Element], report: Str) {
+  lines = job.lines_apart_from_span(report)
   heading = @picture.panel_texts("quiet").join(" ")
   expect heading.starts_with(lines[0].trim_prefix("Band:").trim())
+  if job.staying().size < job.loads.size {
+    expect heading.contains("Span: {between(report, "Span:    ", "\n")} ")
+  } else {
+    expect not heading.contains("Span")
+  }
+
   expect number(between(heading, "centered on ", " Ω.")) == @reference_ohms
   expect @picture.panel_texts("strong").join(" ").starts_with(lines[lines.size - 1])
   expect @picture.panel_texts("value") == fitted.flat_map(
@@ -139,7 +145,7 @@ pub fn expect_chart(svg: Str, job: Job, fitted: [Element], report: Str) {
   expect picture.shapes.filter(shape => shape.tag == "desc").map(shape => "{shape.text}\n")
     == [report]
   chart.expect_labels()
-  chart.expect_panel(fitted, report)
+  chart.expect_panel(job, fitted, report)
   chart.expect_sweep("bare", job, [])
   if has_tolerance(fitted) {
     chart.expect_limits(job, fitted)

@@ -548,7 +548,7 @@ test "the chart never replaces an input, and a failed save is reported" with sce
 fn expect_model_followed(job: Job) {
   write_file("antenna", job.sweep_file())
   write_file("stock", job.stock_file())
-  result = run_command("antenna -s stock -b {job.band_option()}")
+  result = run_command("antenna -s stock -b {job.band_option()}{job.span_option()}")
   expect result.exit_code == 0
   fitted = job.expect_report(result.stderr)
   chart_model.expect_chart(result.stdout, job, fitted, result.stderr)
@@ -566,6 +566,28 @@ test "any run follows the model" (job: SomeJob) with scenarios {
 
 test "any run with tolerances follows the model" (job: SomeJob, percents: [u8; 4]) with scenarios {
   with_tool(() => expect_model_followed(job.with_tolerances(percents)))
+}
+
+test "any run with a span follows the model" (job: SomeJob, percents: [u8; 4], edges: [u8; 2])
+    with scenarios {
+  stocked = each(job.job(), job.with_tolerances(percents))
+  with_tool(() => expect_model_followed(stocked.with_span(edges)))
+}
+
+test "a span that leaves nothing out changes nothing in the report or the chart" (
+  some_job: SomeJob,
+  percents: [u8; 4],
+) with scenarios {
+  job = some_job.with_tolerances(percents)
+  command = "antenna -s stock -b {job.band_option()}"
+  with_tool(() => {
+    write_file("antenna", job.sweep_file())
+    write_file("stock", job.stock_file())
+    without = run_command(command)
+    expect without.exit_code == 0
+    expect run_command("{command} --span {job.loads[0].hertz}-{job.loads[6].hertz}Hz") == without
+    expect run_command("{command} --span 1Hz-1000GHz") == without
+  })
 }
 
 // The digests are of the charts that the program drew before parts had tolerances.
@@ -623,8 +645,12 @@ test "adding measurements at 0 Hz changes nothing but their warning" (
   zeros = [first] + others
   warning = "Skipped {zeros.size.with_noun("measurement")} at 0 Hz."
 
-  // The second band is thinly measured, and reaches below the sweep.
-  band = each(job.band_option(), "1-{job.loads[1].hertz}Hz")
+  // The second band is thinly measured, and reaches below the sweep. The third comes with a span.
+  band = each(
+    job.band_option(),
+    "1-{job.loads[1].hertz}Hz",
+    "{job.band_option()} --span {job.band_option()}",
+  )
   with_tool(() => {
     write_file("stock", job.stock_file())
     write_file("antenna", job.sweep_file())

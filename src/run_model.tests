@@ -9,7 +9,10 @@ import ./stock { Part }
 import ./svg_reader { number }
 
 // The loads are in order of frequency, and all but the first and the last are in the band.
-pub data Job { reference_ohms: F64, loads: List<Load>, parts: List<Part> }
+pub data Job { reference_ohms: F64, loads: List<Load>, parts: List<Part>, span: Span? = none }
+
+// The edges are in hertz.
+pub data Span { low: F64, high: F64 }
 
 // The steps are uneven, so that the band's middle frequency isn't its middle measurement.
 const offsets_megahertz = [-30.0, -10.0, -9.0, -8.0, 1.0, 10.0, 30.0]
@@ -52,6 +55,13 @@ pub fn SomeJob.with_tolerances(self, percents: [u8; 4]) -> Job {
   Job { ..@job(), parts }
 }
 
+// Each edge is on a measurement, or half a megahertz to one side. So the span may reach past the
+// sweep, cut into the band or miss it.
+pub fn Job.with_span(self, edges: [u8; 2]) -> Job {
+  hertz = edges.map(edge => @loads[Int(edge) % 7].hertz + F64(Int(edge) / 7 % 3 - 1) * 0.5e6)
+  Job { ..self, span: Span { low: min(hertz[0], hertz[1]), high: max(hertz[0], hertz[1]) } }
+}
+
 // The measurements are written from the highest frequency down, since any order has to do.
 pub fn Job.sweep_file(self) -> Text {
   var file = "# Hz S RI R {@reference_ohms}\n"
@@ -77,6 +87,18 @@ pub fn Job.in_band(self) -> List<Load> { @loads[1..@loads.size - 1] }
 pub fn Job.middle(self) -> Load { @loads[4] }
 
 pub fn Job.band_option(self) -> Text { "{@loads[1].hertz}-{@loads[@loads.size - 2].hertz}Hz" }
+
+pub fn Job.span_option(self) -> Text {
+  if @span is some(span) { " --span {span.low}-{span.high}Hz" } else { "" }
+}
+
+// Returns the band's loads, and the two beside it unless they're outside the span.
+pub fn Job.staying(self) -> List<Load> {
+  span = @span else return @loads
+  @loads[..1].filter(load => span.low <= load.hertz <= span.high)
+    + @in_band()
+    + @loads[@loads.size - 1..].filter(load => span.low <= load.hertz <= span.high)
+}
 
 fn Job.elements(self) -> List<Element> {
   @parts.flat_map(part => Placement.all.map(placement => Element { placement, part }))
@@ -112,6 +134,12 @@ pub fn between(line: Str, before: Str, after: Str) -> Str {
   rest.cut_text(after).0
 }
 
+fn read_hertz(text: Str) -> F64 {
+  (frequency, unit) = text.cut(' ')
+  expect unit == "MHz" or unit == "GHz"
+  number(frequency) * if unit == "MHz" { 1e6 } else { 1e9 }
+}
+
 fn Job.expect_figures(self, line: Str, label: Str, fitted: [Element]) {
   worst = @worst(fitted)
   expect line.starts_with(label)
@@ -120,10 +148,7 @@ fn Job.expect_figures(self, line: Str, label: Str, fitted: [Element]) {
   loss = between(line, "return loss ", " dB)")
   expect if loss == "∞" { worst < 1e-15 } else { is_rounded(loss, -20.0 * worst.log10(), 1) }
 
-  (frequency, unit) = between(line, " at ", " (").cut(' ')
-  expect unit == "MHz" or unit == "GHz"
-  hertz = number(frequency) * if unit == "MHz" { 1e6 } else { 1e9 }
-
+  hertz = read_hertz(between(line, " at ", " ("))
   named = @in_band().filter(load => load.hertz.is_near(hertz, 1.0))
   expect named.size == 1 and worst_reflection(named, fitted, @reference_ohms).is_near(worst, 1e-9)
 }
@@ -134,9 +159,25 @@ fn Job.stocked_element(self, words: Str) -> Element {
   }) else panic("'{words}' isn't in stock")
 }
 
+// Checks the line for the span, if one is due, and returns the report's other lines.
+pub fn Job.lines_apart_from_span(self, report: Str) -> List<Str> {
+  var lines = report.lines()
+  left_out = @loads.size - @staying().size
+  if @span is some(span) and left_out > 0 {
+    line = lines.remove(1)
+    expect read_hertz(between(line, "Span:    ", " - ")).is_near(span.low, 1.0)
+    expect read_hertz(between(line, " - ", ", ")).is_near(span.high, 1.0)
+    expect line.ends_with(
+      if left_out == 1 { ", 1 measurement left out" } else { ", 2 measurements left out" }
+    )
+  }
+
+  lines
+}
+
 // Returns the elements that the report says to fit, which are two or none.
 pub fn Job.expect_report(self, report: Str) -> List<Element> {
-  lines = report.lines()
+  lines = @lines_apart_from_span(report)
   expect lines[0].starts_with("Band: ") and lines[0].ends_with(", 5 measurements")
   @expect_figures(lines[1], "Bare:", [])
   if not @is_helped() {
