@@ -22,6 +22,9 @@ pub fn Study.of(take measured: Sweep, band: Band, parts: [Part], span: Band? = n
     identical(found.measured, old measured) and identical(found.band, band)
   }
 
+  claim if result is some(found) { identical(found.span, span) }
+
+  // The span plays no part in the verdict.
   claim if result is some(found) {
     identical(found.in_band, band.samples(old measured))
       and identical(
@@ -59,9 +62,21 @@ pub fn Study.of(take measured: Sweep, band: Band, parts: [Part], span: Band? = n
   Study { measured, band, span, in_band, verdict }
 }
 
-// A pair is judged at every measurement in the band, so those stay even if they're outside the
-// span.
+// The band's measurements stay even if they're outside the span, since a pair is judged at each.
 pub fn Study.is_left_out(self, sample: Sample) -> Bool {
+  claim result
+    == if @span is some(span) {
+      (sample.hertz < span.low or sample.hertz > span.high)
+        and (sample.hertz < @band.low or sample.hertz > @band.high)
+    } else {
+      false
+    }
+
+  // No span can hide a measurement that the advice rests on.
+  claim if result {
+    every judged in @in_band { judged.hertz != sample.hertz }
+  }
+
   @span is some(span) and not span.has(sample.hertz) and not @band.has(sample.hertz)
 }
 
@@ -192,6 +207,15 @@ pub fn Study.span_text(self) -> Text? {
 }
 
 fn Study.span_line(self) -> Text {
+  spec count = @measured.samples.count(sample => @is_left_out(sample))
+
+  claim if count == 0 {
+    result == ""
+  } else {
+    @span is some(span)
+      and result == "Span:    {span}, {count.with_noun("measurement", "measurements")} left out\n"
+  }
+
   if @span_text() is some(text) { "Span:    {text}\n" } else { "" }
 }
 
