@@ -33,6 +33,19 @@ The exit code is 0 if a chart was made, with or without a pair. It's 1 for a fau
 band with no measurements, 2 for a wrong option or a file that can't be read, and 3 if the chart
 can't be written.
 
+## Leaving out the far ends
+`--span` is written as the band is, and leaves out the measurements outside it. Those on its edges
+stay. Both sweeps are drawn only through what stays, and only that counts toward the warning of a
+reflection above 1. If anything was left out, the report and the chart's panel both say how many.
+With `--span 800-900MHz`, the report above begins:
+
+    Band:    850 MHz - 886 MHz, 19 measurements
+    Span:    800 MHz - 900 MHz, 60 measurements left out
+
+The band's measurements always stay, even outside the span, so a span never changes which pair is
+offered. The whole file still has to be readable, and still decides whether the band reaches past
+the sweep. A span may reach past the sweep, with no warning.
+
 ## Tolerances
 A stock entry may end with `±` or `+/-`, and then a percentage or an amount in the part's own unit,
 as in `10nH ±5%, 2.2 nH +/- 0.1 nH, 1.8pF±100fF`. `--tolerance 5%` applies to every entry that has
@@ -50,7 +63,7 @@ The chart then adds a faint trace of the band for each combination of limits, an
 the judged reflection. If only exact parts would help, the report says so, and offers no pair.
 
 ## What's proved
-For any sweep, band and stock list that have been read, at any reference impedance:
+For any sweep, band, span and stock list that have been read, at any reference impedance:
 - Both parts of an offered pair are on the stock list, with their tolerances.
 - A pair is judged by its worst reflection over exactly the measurements in the band, edges included,
   and every combination of its parts' limits. That no value between the limits is worse, even the
@@ -67,6 +80,9 @@ For any sweep, band and stock list that have been read, at any reference impedan
   frequency and limits at which it occurs.
 - If the band's edges differ, and it holds fewer than five different measured frequencies, that
   report has a warning that says how many.
+- A span plays no part in choosing the pair or in its figures. A measurement counts as left out
+  exactly when it's outside both the span and the band. If any is, that report has a `Span:` line
+  after `Band:` with the span and how many, and otherwise it has none.
 - A run that succeeds has written its output once, to `--out` if that's given. No other file is
   written, and `--out` is first checked to be neither input.
 
@@ -91,6 +107,9 @@ The proofs are about runs that don't panic, and they stop at three places:
   from what the command prints.
 - That tolerances of zero change nothing, and that two charts of exact parts are byte for byte what
   they were before parts had tolerances.
+- That both sweeps and the warning of a reflection above 1 go by the measurements that stay, that the
+  panel gives the span and the count, and that a span that leaves nothing out changes nothing in the
+  report or the chart.
 - That the lines of the drawn grid stay 6 pixels from their neighbors, and end on a crossing line.
 - That adding measurements at 0 Hz changes nothing in the report or the chart but their warning.
 - The other warnings, and that no other band is called thinly measured. That the panel shows each
