@@ -63,38 +63,46 @@ The chart then adds a faint trace of the band for each combination of limits, an
 the judged reflection. If only exact parts would help, the report says so, and offers no pair.
 
 ## What's proved
-For any sweep, band, span and stock list that have been read, at any reference impedance:
+These hold for any sweep, band, span and stock list that have been read, at any reference impedance.
+
+Choosing the pair:
 - Both parts of an offered pair are on the stock list, with their tolerances.
-- A pair is judged by its worst reflection over exactly the measurements in the band, edges included,
-  and every combination of its parts' limits. That no value between the limits is worse, even the
+- A pair's *judged figure* is its worst reflection over exactly the measurements in the band, edges
+  included, with each part at either limit. That no value between the limits is worse, even the
   marked one, is only tested.
 - An offered pair's judged figure is below the bare antenna's worst reflection, by more than 0.001.
-- No other pair from the stock has a lower one.
-- If any pair's judged figure would beat the bare antenna by that margin, one is offered, unless the
-  antenna reflects all its power somewhere in the band.
-- Otherwise, the search blames the tolerances exactly when a pair would do that at its marked values.
-- A run that succeeds prints a report that names that pair, in order, or says that there's none. Its
-  worst reflections are those of the bare antenna and the marked values, rounded to three places, and
-  each comes with a frequency in the band where it occurs.
-- Unless both parts are exact, that report has a `Limits:` line with the judged figure, and a
-  frequency and limits at which it occurs.
-- If the band's edges differ, and it holds fewer than five different measured frequencies, that
-  report has a warning that says how many.
-- A span plays no part in choosing the pair or in its figures. A measurement counts as left out
-  exactly when it's outside both the span and the band. If any is, that report has a `Span:` line
-  after `Band:` with the span and how many, and otherwise it has none.
-- A run that succeeds has written its output once, to `--out` if that's given. No other file is
-  written, and `--out` is first checked to be neither input.
+- No other pair from the stock has a lower judged figure.
+- If any pair would beat the bare antenna by that margin, one is offered, unless the antenna reflects
+  all its power somewhere in the band.
+- If no pair would, the search blames the tolerances exactly when one would with exact parts. That
+  the report then says so is only tested.
+- A span plays no part in choosing the pair or in its figures.
 
-The proofs are about runs that don't panic, and they stop at three places:
-- **The input.** They start from what the readers of the files and the command line return. Of those,
-  it's only proved that a sweep is in order of frequency, and isn't empty. Working out a part's
-  limits is a reader's job.
-- **The physics.** They're about the reflections that the program computes, and not the formulas.
-- **The output.** They don't cover how a value, a tolerance or a frequency is spelled, the band's
-  line, the SWR, the return loss, the words of the reason for offering no pair, or when any other
-  warning is given. The chart is proved to be given the same result as the report, but not to show
-  it, or to be what's written.
+When a run succeeds:
+- The report names that pair, in order, or says that there's none.
+- `Bare:` and `Matched:` give the worst reflection without the pair and with its marked values. Each
+  is rounded to three places, and comes with a frequency in the band where it occurs.
+- Unless both parts are exact, `Limits:` gives the judged figure, and a frequency and limits at which
+  it occurs.
+- If the band's edges differ, and it holds fewer than five different measured frequencies, the report
+  has a warning that says how many.
+- `Span:` follows `Band:` exactly when some measurements are outside both the span and the band, and
+  it says how many. Those skipped at 0 Hz don't count.
+- The output has been written once, to `--out` if that's given. No other file is written, and `--out`
+  is first checked to be neither input.
+
+The proofs are about runs that don't panic, and they don't show that good input makes a run succeed.
+They leave out three things:
+- **The input.** Reading the files and the options is only tested. That includes giving `--tolerance`
+  to the parts that have none, and working out each part's limits. It's only proved that a sweep
+  that's been read is in order of frequency, and isn't empty.
+- **The physics.** The proofs compare the reflections that the program computes. That its formulas
+  are right is only tested.
+- **The rest of the output.** Nothing in the picture is proved, not even its warnings or its count of
+  what was left out. The chart is drawn from the same result as the report, but that it shows that
+  result, and is what's written, is only tested. So are the `Band:` line, the SWR, the return loss,
+  the reason for offering no pair, the other warnings, and how values, tolerances and frequencies
+  are spelled.
 
 ## What's only tested
 - The circuit's formulas and the arcs, against a separate model and a textbook's example.
@@ -118,6 +126,6 @@ The proofs are about runs that don't panic, and they stop at three places:
 - Size: 100,001 measurements with 1,000 parts, which take under a second, with tolerances or
   without. The search grows with the square of the stock list, and 10,000 exact parts took
   about 15 seconds when timed by hand. A stock of exact parts in hundreds of tiny, rising steps can
-  take longer than that.
+  take over a minute, even with only 1,000 parts.
 
 Indexes and ranges that the compiler couldn't prove safe are checked at run time.
