@@ -36,3 +36,40 @@ None of these breaks SPEC.md, README.md or NOTES.md. The likeliest to hurt comes
 
 Two other gaps behave as you've already decided. One reading of 1.001 in the band means that no pair
 is offered, and the margin of 0.001 withholds a pair that would help a very short antenna.
+
+## 2027-01-09, a second look (af11a25)
+**No bug found.** This went where the review above didn't, on the built program:
+- 400 random charts, measured in a browser for text that's cut off or overlaps. They ran from 137 kHz
+  to 28 GHz and from 1 to 2,500 ohms, with long numbers, tolerances, spans and up to four warnings.
+  No text was cut off. Apart from case 4 below, only an arc's numbered disc ever met a grid label.
+- Sweeps written by hand in the styles of analyzers, solvers and scripts, with tabs, signs, 17 digits,
+  reordered options, other encodings, decimal commas and two ports. Also 25 stock lists with quotes,
+  other separators, quantities, part codes and odd tolerances. Apart from cases 1 to 3, each was read
+  correctly or refused, though RI data that's labeled DB is taken at its word.
+- Short, joined and reordered options, odd file names, `--out` through `..` or a dangling link, a
+  closed standard output or error, and 20 runs saving to one file at once. No input was overwritten.
+- 70 runs of 100,001 measurements, with noisy, looping, flat and nearly total reflections. The stocks
+  had about 1,000 to 2,000 parts, and were rising, falling, repeated or measured. Each took under a
+  second, with tolerances or without.
+
+### For the owner to decide
+None of these breaks SPEC.md, README.md or NOTES.md, and the four cases above are still open. The
+likeliest to hurt comes first.
+1. **Z data in plain ohms gives a harmful pair, with no warning.** Write examples/antenna.s1p as
+   `# MHz Z RI R 50`, in ohms and not divided by 50. With examples/stock.txt and `--band 850-886MHz`,
+   the report promises 0.298 from 33 nH in parallel and 1 pF in series. That pair really reaches 0.964,
+   where the bare antenna's worst is 0.597. The program follows Touchstone 1, and README.md says so,
+   but a file made by hand could easily be in ohms. Should the report say how Z or Y data was scaled?
+2. **A script's rounding can drop the band's edge.** In floats, 950 × 0.001 is 0.9500000000000001. Keep only
+   the example sweep's multiples of 10 MHz, write 950 as `950.0000000000001`, and use the example
+   stock with `--band 900-950MHz`. The report counts 5 measurements and promises 0.212 from 2.7 nH and
+   3.9 pF, with no warning. That pair reaches 0.298 at 950 MHz. With a plain `950`, it counts 6, and
+   offers 2.2 nH and 3.9 pF at 0.246. Should a frequency that close to an edge count as on it?
+3. **A capacitor's code is read as farads.** `101F` is a usual marking for 100 pF ±1%. With the example
+   sweep, `--band 850-886MHz` and the stock `5.6nH, 101F`, the advice is to fit `101 F in series`, and
+   the figures are for 101 farads. Should a value with no prefix be refused?
+4. **Long exact values overlap in the circuit.** A script can write a stock such as
+   `6.800000000000001nH, 5.599999999999999pF`. With the example sweep and `--band 850-886MHz`, the two
+   labels are printed over each other, though the advice above them can be read. Values of five digits
+   fit. NOTES.md only keeps the labels apart when there's a tolerance, and rule 11 forbids changing
+   these charts.
