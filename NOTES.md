@@ -1,7 +1,7 @@
 # Notes
 
 ## Open questions about the spec
-- What should a `--span` do that cuts into the band, or misses it? The span's ticket leaves out every measurement outside the span, but SPEC.md and rule 2 judge a pair at every measured frequency in the band. For now rule 2 wins: the band's measurements always stay, and aren't counted as left out. The other way to keep rule 2 would be to refuse such a span.
+None.
 
 ## Rules that must always hold
 1. I'm only told to fit parts that are on my stock list, and their values and tolerances are printed without rounding.
@@ -34,6 +34,7 @@
 - The arcs are drawn at the measurement nearest the middle of those in the band.
 - A grid label is rounded to two places, or to as many more as it takes to keep four digits.
 - `--span` is written as `--band` is, and leaves out each measurement that's outside both the span and the band. Those on an edge stay. A span may reach past the sweep, or hold no measurements, with no warning. A bad line is refused even outside it.
+- A span that cuts into the band, or misses it, gets no refusal or warning. The band's measurements always stay, and aren't counted as left out.
 - If anything was left out, a `Span:` line follows `Band:` with the span and the count, and the panel gives both. The picture grows taller if its panel then needs that. A repeated frequency counts each time. Measurements at 0 Hz don't count, and keep their own warning.
 - Both sweeps are drawn only through the measurements that stay. If some were left out between the span and the band, the trace has a break there.
 - A band that reaches past the sweep is judged on what was measured, with a warning. The whole file decides that, whatever the span.
