@@ -421,6 +421,43 @@ test "a span doesn't save a run that has to fail" with scenarios {
   })
 }
 
+const short_stock = "2.2nH, 2.7nH, 6.8nH, 8.2nH, 3.9pF, 5.6pF, 10pF\n"
+
+const inside_900_to_950 =
+  "910 -0.41665 0.13505\n920 -0.37237 0.20055\n930 -0.32155 0.25940\n940 -0.26548 0.31084"
+
+const report_900_to_950 = """
+  Band:    900 MHz - 950 MHz, 6 measurements
+  Bare:    worst reflection 0.458 at 900 MHz (SWR 2.69, return loss 6.8 dB)
+  Matched: worst reflection 0.246 at 950 MHz (SWR 1.65, return loss 12.2 dB)
+  From the antenna, fit 2.2 nH in series, then 3.9 pF in parallel.
+  """
+
+test "a measurement that a script wrote just outside the band is on its edge" with scenarios {
+  measurements = """
+    890 -0.48121 -0.01152
+    899.9999999999999 -0.45323 0.06393
+    {inside_900_to_950}
+    950.0000000000001 -0.20554 0.35445
+    960 -0.14307 0.39009
+    """
+
+  with_tool(() => {
+    expect_report(run_with_stock(measurements, short_stock, "--band 900-950MHz"), report_900_to_950)
+  })
+}
+
+test "a sweep that a script ended just inside the band doesn't fall short of it" with scenarios {
+  measurements =
+    "0 1 0\n900 -0.45323 0.06393\n{inside_900_to_950}\n949.9999999999999 -0.20554 0.35445\n"
+  with_tool(() => {
+    expect_report(
+      run_with_stock(measurements, short_stock, "--band 900.0000000000001-950MHz"),
+      "{report_900_to_950}\nWarning: Skipped 1 measurement at 0 Hz.",
+    )
+  })
+}
+
 // At some angles, a magnitude of 1 rounds to just below or above that.
 test "a magnitude of 1 is reported as total reflection, at any angle" with scenarios {
   with_tool(() => {
