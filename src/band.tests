@@ -1,3 +1,4 @@
+import ./run_model { SomeRewriting }
 import ./touchstone
 
 expect Band.read(each("863-870MHz", "863MHz-0.87GHz", "863000 kHz - 870 MHz", "8.63e8-8.7e8Hz"))
@@ -16,4 +17,19 @@ test "both edges are in the band, whatever unit the file uses" {
   band = Band.read("1001-1003MHz") else panic("that's a band")
   expect band.samples(measured).size == 3
   expect spanning(band.samples(measured).reversed()) == band
+}
+
+type TwelveDigits = Int where 100_000_000_000 < it < 1_000_000_000_000
+
+test "a band and a sweep both take any frequency to its nearest 12 digits" (
+  digits: TwelveDigits,
+  scale: u8,
+  way: SomeRewriting,
+) {
+  exponent = Int(scale) % 36 - 29
+  (unit, power) = each(("Hz", 0), ("kHz", 3), ("MHz", 6), ("GHz", 9))
+  written = way.of(digits, exponent - power)
+  expected = F64.from_decimal(digits, exponent)
+  expect touchstone.parse("# {unit}\n{written} 0 0").samples[0].hertz == expected
+  expect Band.read("0.000000000000000001Hz-{written}{unit}")?.high == expected
 }

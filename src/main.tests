@@ -4,7 +4,8 @@ import sha256
 import unicode
 import server/scenarios { CommandResult, read_file, run_command, write_file }
 import ./chart_model
-import ./run_model { Job, SomeJob }
+import ./numeral
+import ./run_model { Job, SomeJob, SomeRewriting }
 import ./svg_reader
 
 // This antenna is 25 ohms at 100 MHz, with some reactance on either side.
@@ -625,6 +626,44 @@ test "a span that leaves nothing out changes nothing in the report or the chart"
     expect run_command("{command} --span {job.loads[0].hertz}-{job.loads[6].hertz}Hz") == without
     expect run_command("{command} --span 1Hz-1000GHz") == without
   })
+}
+
+test "rewriting frequencies that round to the same 12 digits changes nothing" (
+  some_job: SomeJob,
+  edges: [u8; 2],
+  ways: [SomeRewriting; 11],
+) with scenarios {
+  job = some_job.job().with_span(edges)
+  span = job.span else panic("it has a span")
+  hertz = job.loads.map(load => load.hertz)
+    + [job.loads[1].hertz, job.loads[5].hertz, span.low, span.high]
+
+  // These are above 100 MHz, so their twelfth digit is worth at least a thousandth of a hertz.
+  rewritten = List.filled_by(11, at => {
+    ways[at].of((hertz[at] * 1000.0).to_int() else panic("it's in range"), -3)
+  })
+
+  var sweep_file = job.sweep_file()
+  for at in 0..7 {
+    sweep_file = sweep_file.replace("\n{hertz[at]} ", "\n{rewritten[at]} ")
+  }
+
+  // The first dash ends the low edge, so that one can't have a negative exponent.
+  (band_low, span_low) = (without_exponent(rewritten[7]), without_exponent(rewritten[9]))
+  with_tool(() => {
+    write_file("stock", job.stock_file())
+    write_file("plain", job.sweep_file())
+    write_file("rewritten", sweep_file)
+    expected = run_command("plain -s stock -b {job.band_option()}{job.span_option()}")
+    expect expected.exit_code == 0
+    expect run_command(
+      "rewritten -s stock -b {band_low}-{rewritten[8]}Hz --span {span_low}-{rewritten[10]}Hz"
+    ) == expected
+  })
+}
+
+fn without_exponent(number: Str) -> Text {
+  (numeral.Numeral.read(number) else panic("'{number}' isn't a number")).text()
 }
 
 // The digests are of the charts that the program drew before parts had tolerances.
