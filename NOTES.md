@@ -14,11 +14,13 @@ None.
 8. Adding measurements at 0 Hz to my sweep changes nothing in the report or the chart, apart from the warning that they were skipped.
 9. If my band has any width and was judged on fewer than five different frequencies, both the report and the chart tell me so.
 10. With my parts anywhere within their tolerances, no measured frequency in the band reflects more than the judged figure, which beats my bare antenna.
-11. With no tolerance above zero, and nothing left out by `--span`, the report and the chart are exactly as they were before parts had tolerances.
+11. With no tolerance above zero, and nothing left out by `--span`, the report and the chart are exactly as they were before parts had tolerances, except as rule 14 requires.
 12. If `--span` left any measurement out, both the report and the chart tell me how many.
-13. Without `--span`, or with one that leaves nothing out, the report and the chart are exactly as they were before there were spans.
+13. Without `--span`, or with one that leaves nothing out, the report and the chart are exactly as they were before there were spans, with the same exceptions as rule 11.
+14. Rewriting a frequency as another that rounds to the same 12 digits changes nothing in the report or the chart.
 
 ## Other rules
+- Every frequency, in the sweep, `--band` and `--span`, is rounded as it's read, and every rule here means the rounded one. That includes its range, and the order of a band's edges. Exactly halfway goes up. The reference impedance isn't rounded.
 - A pair's judged figure has to be below the bare antenna's worst reflection by more than 0.001, even where less would help a very short antenna.
 - Parts are ideal apart from their tolerances, with no loss or self-resonance.
 - A part with no tolerance, or one of zero, is exact. An entry's own tolerance, even zero, outranks `--tolerance`, which takes only a percentage from 0 to below 100.

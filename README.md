@@ -21,6 +21,10 @@ Without `--out`, the SVG goes to standard output. The report always goes to stan
   The prefixes are f, p, n, u (or µ) and m, and `#` starts a comment.
 - **The band** is written as `850-886MHz` or `900MHz-1.1GHz`.
 
+Every frequency, in the sweep, `--band` and `--span`, is taken to the nearest 12 significant digits,
+so a script's `950.0000000000001` is judged, counted and printed as 950. Parts' values keep every
+digit.
+
 Every two values are tried in both orders, with each in series or in parallel. The parts are taken
 to be ideal apart from their tolerances, so measure again once they're fitted. If no pair helps, the
 report says so, and the chart shows the bare sweep.
@@ -110,6 +114,8 @@ They leave out three things:
   argument for it is beside `Corner` in src/network.stet.
 - Reading the two files and the options, working out each part's limits, and printing each value and
   tolerance without rounding.
+- That each frequency is taken to its nearest 12 digits, and that rewriting one as another that
+  rounds the same changes nothing in the report or the chart.
 - Whole runs, against that model, with reference impedances from 1 to 320 ohms. The report's figures,
   both sweeps, the arcs, the limits' traces and circle, the grid's labels and the panel are read back
   from what the command prints.

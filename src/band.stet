@@ -18,8 +18,8 @@ pub Band is FromText {
     (high_number, high_unit) = units.split_unit(try high_text)
     high_power = try units.frequency_power(high_unit)
     low_power = if low_unit.is_empty() { high_power } else { try units.frequency_power(low_unit) }
-    low = try units.parse_scaled(low_number, low_power)
-    high = try units.parse_scaled(high_number, high_power)
+    low = try units.parse_frequency(low_number, low_power)
+    high = try units.parse_frequency(high_number, high_power)
     if low <= high { Band { low, high } } else { none }
   }
 }

@@ -4,7 +4,8 @@ import ./touchstone
 expect Band.read(each("863-870MHz", "863MHz-0.87GHz", "863000 kHz - 870 MHz", "8.63e8-8.7e8Hz"))
   == Band { low: 863e6, high: 870e6 }
 
-expect Band.read("145-145MHz") == Band { low: 145e6, high: 145e6 }
+expect Band.read(each("145-145MHz", "145.0000000000001-144.9999999999999MHz"))
+  == Band { low: 145e6, high: 145e6 }
 
 expect Band.read(each("", "863-870", "868MHz", "870-863MHz", "0-1GHz", "1-2-3Hz", "1nH-2Hz"))
   is none

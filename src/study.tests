@@ -48,6 +48,12 @@ test "a repeated frequency doesn't make up for a thinly measured band" {
     == ["Only 2 frequencies were measured in the band, so sweep it more finely."]
 }
 
+test "frequencies that round to the same 12 digits count as one" {
+  found = study_of("100 0 0\n100.0000000001 0 0\n101 0 0\n102 0 0\n103 0 0", "100-103MHz")
+  expect found.warnings()
+    == ["Only 4 frequencies were measured in the band, so sweep it more finely."]
+}
+
 test "a reflection above 1 outside the band is warned of, and a pair is still offered" {
   found = study_of("90 1.001 0\n100 -0.25 0\n110 0 -2", "100-100MHz")
   expect found.pair() is not none

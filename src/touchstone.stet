@@ -101,7 +101,7 @@ fn parse_options(line: Str) -> Options {
 // Returns none for a measurement at 0 Hz, whatever its two numbers are.
 fn parse_sample(line: Str, options: Options) -> Sample? {
   [frequency, first_text, second_text] = line.words().list() else fail Problem.bad_columns
-  scaled = units.parse_scaled(frequency, options.frequency_power)
+  scaled = units.parse_frequency(frequency, options.frequency_power)
   if scaled is none and not units.is_exactly_zero(frequency) { fail Problem.bad_frequency }
   first = first_text.to_float() else fail Problem.bad_number
   second = second_text.to_float() else fail Problem.bad_number

@@ -20,6 +20,20 @@ test "a frequency is the same in every unit" (kilohertz: u32) {
 // 1.001 * 1e9 is not 1001e6 in floats.
 expect parse_scaled("1.001", 9) == parse_scaled("1001", 6)
 
+test "a frequency is rounded to 12 digits before its range is checked" {
+  expect parse_frequency(each("999.9999999995001", "1000.000000004999999999999"), 6) == 1e9
+  expect parse_frequency("999.99999999949999999999", 6) == 999.999999999e6
+  expect parse_frequency("1.000000000004e9", 9) == 1e18
+  expect parse_frequency("0.9999999999996e-18", 0) == 1e-18
+  expect parse_frequency(each("1.000000000006e18", "0.9999999999994e-18"), 0) is none
+  expect parse_frequency(each("1.0000000000000x", "1e2147483647", "1e-2147483648"), 0) is none
+}
+
+test "a short frequency is read or refused as any other number is" (picks: [u8; 6], size: u8) {
+  number = picks[..size % 7].map(pick => "0015.+-eE_ "[pick % 11..pick % 11 + 1]).join("")
+  expect parse_frequency(number, 3) == parse_scaled(number, 3)
+}
+
 expect split_unit(" 4.7 nH ") == ("4.7", "nH")
 expect split_unit("1e3Hz") == ("1e3", "Hz")
 expect split_unit("µH") == ("", "µH")
