@@ -424,6 +424,96 @@ test "a span doesn't save a run that has to fail" with scenarios {
 
 const short_stock = "2.2nH, 2.7nH, 6.8nH, 8.2nH, 3.9pF, 5.6pF, 10pF\n"
 
+test "a band that's mostly unmeasured is warned of" with scenarios {
+  measurements = """
+    850 -0.49953 -0.32650
+    852 -0.50211 -0.31118
+    854 -0.50433 -0.29574
+    856 -0.50621 -0.28021
+    858 -0.50773 -0.26458
+    920 -0.37237 0.20055
+    """
+
+  with_tool(() => {
+    expect_report(run_with_stock(measurements, short_stock, "--band 850-915MHz"), """
+      Band:    850 MHz - 915 MHz, 5 measurements
+      Bare:    worst reflection 0.597 at 850 MHz (SWR 3.96, return loss 4.5 dB)
+      Matched: worst reflection 0.085 at 858 MHz (SWR 1.19, return loss 21.4 dB)
+      From the antenna, fit 6.8 nH in series, then 5.6 pF in parallel.
+      Warning: Nothing was measured between 858 MHz and 915 MHz, so sweep the band more finely.
+      """)
+  })
+}
+
+const six_steps = """
+  850 -0.49953 -0.32650
+  860 -0.50890 -0.24887
+  870 -0.50916 -0.16949
+  890 -0.48121 -0.01152
+  900 -0.45323 0.06393
+  910 -0.41665 0.13505
+  """
+
+test "a gap of exactly a third of the band isn't warned of" with scenarios {
+  with_tool(() => {
+    expect_report(run_with_stock("0 1 0\n{six_steps}", short_stock, "--band 850-910MHz"), """
+      Band:    850 MHz - 910 MHz, 6 measurements
+      Bare:    worst reflection 0.597 at 850 MHz (SWR 3.96, return loss 4.5 dB)
+      Matched: worst reflection 0.319 at 910 MHz (SWR 1.94, return loss 9.9 dB)
+      From the antenna, fit 10 pF in series, then 8.2 nH in parallel.
+      Warning: Skipped 1 measurement at 0 Hz.
+      """)
+  })
+}
+
+test "the lower of two equal gaps is named, in its place among the warnings" with scenarios {
+  measurements = """
+    0 1 0
+    850 -0.49953 -0.32650
+    852 -0.50211 -0.31118
+    880 -0.49995 -0.08986
+    882 -0.49696 -0.07403
+    910 -0.41665 0.13505
+    """
+
+  with_tool(() => {
+    expect_report(run_with_stock(measurements, short_stock, "--band 840-910MHz"), """
+      Band:    840 MHz - 910 MHz, 5 measurements
+      Bare:    worst reflection 0.597 at 850 MHz (SWR 3.96, return loss 4.5 dB)
+      Matched: worst reflection 0.319 at 910 MHz (SWR 1.94, return loss 9.9 dB)
+      From the antenna, fit 10 pF in series, then 8.2 nH in parallel.
+      Warning: The band reaches past the sweep, so only 850 MHz - 910 MHz was judged.
+      Warning: Nothing was measured between 852 MHz and 880 MHz, so sweep the band more finely.
+      Warning: Skipped 1 measurement at 0 Hz.
+      """)
+  })
+}
+
+test "a gap can start at a measurement that the span leaves out" with scenarios {
+  measurements = """
+    800 -0.34530 -0.65040
+    872 -0.50808 -0.15354
+    874 -0.50662 -0.13758
+    876 -0.50478 -0.12164
+    878 -0.50256 -0.10573
+    880 -0.49995 -0.08986
+    900 -0.45323 0.06393
+    """
+
+  options = "--band 850-880MHz --span 850-880MHz --tolerance 5%"
+  with_tool(() => {
+    expect_report(run_with_stock(measurements, short_stock, options), """
+      Band:    850 MHz - 880 MHz, 5 measurements
+      Span:    850 MHz - 880 MHz, 2 measurements left out
+      Bare:    worst reflection 0.531 at 872 MHz (SWR 3.26, return loss 5.5 dB)
+      Matched: worst reflection 0.074 at 880 MHz (SWR 1.16, return loss 22.7 dB)
+      Limits:  worst reflection 0.117 at 880 MHz (SWR 1.26, return loss 18.7 dB), part 1 high, part 2 high
+      From the antenna, fit 10 pF ±5% in series, then 6.8 nH ±5% in parallel.
+      Warning: Nothing was measured between 850 MHz and 872 MHz, so sweep the band more finely.
+      """)
+  })
+}
+
 const inside_900_to_950 =
   "910 -0.41665 0.13505\n920 -0.37237 0.20055\n930 -0.32155 0.25940\n940 -0.26548 0.31084"
 
