@@ -14,10 +14,11 @@ None.
 8. Adding measurements at 0 Hz to my sweep changes nothing in the report or the chart, apart from the warning that they were skipped.
 9. If my band has any width and was judged on fewer than five different frequencies, both the report and the chart tell me so.
 10. With my parts anywhere within their tolerances, no measured frequency in the band reflects more than the judged figure, which beats my bare antenna.
-11. With no tolerance above zero, and nothing left out by `--span`, the report and the chart are exactly as they were before parts had tolerances, except as rule 14 requires.
+11. With no tolerance above zero, and nothing left out by `--span`, the report and the chart are exactly as they were before parts had tolerances, except as rules 14 and 15 require.
 12. If `--span` left any measurement out, both the report and the chart tell me how many.
 13. Without `--span`, or with one that leaves nothing out, the report and the chart are exactly as they were before there were spans, with the same exceptions as rule 11.
 14. Rewriting a frequency as another that rounds to the same 12 digits changes nothing in the report or the chart.
+15. If a gap takes more than a third of my band, both the report and the chart tell me to sweep more finely.
 
 ## Other rules
 - Every frequency, in the sweep, `--band` and `--span`, is rounded as it's read, and every rule here means the rounded one. That includes its range, and the order of a band's edges. Exactly halfway goes up. The reference impedance isn't rounded.
@@ -42,8 +43,9 @@ None.
 - A band that reaches past the sweep is judged on what was measured, with a warning. The whole file decides that, whatever the span.
 - A reflection above 1 gets a warning, which counts only the measurements that stay. One of 1 or more in the band, to within 1e-12, means that no pair is offered, since every measurement there counts.
 - A band whose edges differ, and that holds from one to four different measured frequencies, gets a warning with that count, whether or not a pair is offered. A repeated frequency counts once there, though the `Band:` line counts every measurement.
+- Any other band gets a warning that names its longest gap, if that's more than a third of its width, whether or not a pair is offered. A tie goes to the lowest gap, and lengths are compared exactly, in decimal. The whole file decides, whatever the span, but a measurement at 0 Hz starts no gap.
 - A measurement whose frequency is written as exactly zero, such as `-0.0` or `0.000E+09`, is skipped, and one warning gives the count. Its line still has to follow the option line and have two numbers, whose values play no part. As on any line, `nan`, `inf` and `1e999` don't count as numbers.
-- The warnings come in this order: a band past the sweep, a reflection above 1, a thinly measured band, and measurements at 0 Hz. None changes the exit code. The chart's panel sets each apart from the next, and has room for all four.
+- The warnings come in this order: a band past the sweep, a reflection above 1, a thinly measured band or else a gap, and measurements at 0 Hz. None changes the exit code. The chart's panel sets each apart from the next, and has room for all four.
 - A point with a reflection above 1.05 isn't drawn, and leaves a break in its trace.
 - Measurements may come in any order, and if a frequency is repeated, each one counts.
 - In either file, a line ends with any of Unicode's line breaks: LF, CR LF, CR, VT, FF, NEL, or the line or paragraph separator.

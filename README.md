@@ -31,7 +31,13 @@ report says so, and the chart shows the bare sweep.
 
 The report and the chart both warn of a band that reaches past the sweep, a reflection above 1, a
 band that has some width but fewer than five different measured frequencies, and measurements that
-were skipped at 0 Hz. A warning doesn't change the exit code.
+were skipped at 0 Hz. With five frequencies or more, they warn of the longest gap, if it takes more
+than a third of the band:
+
+    Warning: Nothing was measured between 858 MHz and 915 MHz, so sweep the band more finely.
+
+A gap runs from one measured frequency to the next, cut to the band's edges. Anything past the
+sweep's ends is no gap. A warning doesn't change the exit code.
 
 The exit code is 0 if a chart was made, with or without a pair. It's 1 for a fault in a file or a
 band with no measurements, 2 for a wrong option or a file that can't be read, and 3 if the chart
@@ -90,6 +96,8 @@ When a run succeeds:
   it occurs.
 - If the band's edges differ, and it holds fewer than five different measured frequencies, the report
   has a warning that says how many.
+- With five or more, if any gap is found to take over a third of the band, the report has a warning
+  that names such a gap. Comparing the lengths, and naming the longest, are only tested.
 - `Span:` follows `Band:` exactly when some measurements are outside both the span and the band, and
   it says how many. Those skipped at 0 Hz don't count.
 - The output has been written once, to `--out` if that's given. No other file is written, and `--out`
@@ -126,8 +134,8 @@ They leave out three things:
   report or the chart.
 - That the lines of the drawn grid stay 6 pixels from their neighbors, and end on a crossing line.
 - That adding measurements at 0 Hz changes nothing in the report or the chart but their warning.
-- The other warnings, and that no other band is called thinly measured. That the panel shows each
-  warning, set apart, and has room for all four.
+- The other warnings, and that no other band is called thinly measured or said to have a gap. That
+  the panel shows each warning, set apart, and has room for all four.
 - How a tie is settled, the frequency of the arcs, and the drawing of the circuit.
 - Size: 100,001 measurements with 1,000 parts, which take under a second, with tolerances or
   without. The search grows with the square of the stock list, and 10,000 exact parts took

@@ -1,4 +1,5 @@
 // A range of frequencies, such as the band to match or the span to show.
+import ./numeral { Numeral }
 import ./sweep { Sample, Sweep }
 import ./units { Quantity }
 
@@ -38,6 +39,52 @@ pub fn Band.samples(self, measured: Sweep) -> List<Sample> {
   }
 
   measured.samples.filter(sample => @has(sample.hertz))
+}
+
+// This is in decimal, since floats could break a tie, or make an exact third look like more.
+fn Band.width(self) -> Numeral {
+  Numeral.of(@high).minus(Numeral.of(@low)) else panic("the edges are in order")
+}
+
+// Floats are good enough to rule out a stretch of under a quarter, and are much quicker.
+fn Band.is_over_a_third_of(self, whole: Band) -> Bool {
+  4.0 * (@high - @low) > whole.high - whole.low
+    and whole.width().is_below(@width().times(Numeral.of(3.0)))
+}
+
+// A gap runs from one measured frequency to the next, cut to this band's edges. Returns the longest
+// if it takes more than a third of the band, and the lowest of those that tie.
+pub fn Band.long_gap(self, measured: Sweep) -> Band? {
+  spec samples = measured.samples
+
+  claim if result is some(gap) {
+    @low <= gap.low < gap.high <= @high
+      and gap.is_over_a_third_of(self)
+      and any at in 1..samples.size {
+        gap.low == max(samples[at - 1].hertz, @low) and gap.high == min(samples[at].hertz, @high)
+      }
+  }
+
+  claim if result is none {
+    every at in 1..samples.size {
+      (low, high) = (max(samples[at - 1].hertz, @low), min(samples[at].hertz, @high))
+      if low < high { not Band { low, high }.is_over_a_third_of(self) }
+    }
+  }
+
+  var longest: Band? = none
+  for at in 1..measured.samples.size {
+    low = max(measured.samples[at - 1].hertz, @low)
+    high = min(measured.samples[at].hertz, @high)
+    if low >= high { continue }
+
+    gap = Band { low, high }
+    if not gap.is_over_a_third_of(self) { continue }
+    if longest is some(lower) and not lower.width().is_below(gap.width()) { continue }
+    longest = gap
+  }
+
+  longest
 }
 
 // Returns the band from the lowest of these frequencies to the highest.

@@ -28,8 +28,7 @@ pub fn draw(found: Study) -> Text {
 
   // With the limits or a span, and several warnings, the panel can outgrow the usual height.
   (blocks, bottom) = panel.draw(found)
-  may_grow = found.inexact_pair() is not none or found.span_text() is not none
-  height = if may_grow { max(canvas.height, bottom) } else { canvas.height }
+  height = max(canvas.height, bottom)
   picture: Html = """
     <svg xmlns="http://www.w3.org/2000/svg" width="{width}" height="{height}" viewBox="0 0 {width} {height}">
     <title>Smith chart for {found.band.text()}</title>

@@ -77,8 +77,8 @@ test "the panel has room for a pair and both warnings" {
 }
 
 // Every number has as many digits as it can, so each paragraph takes as many lines as it ever does.
-fn tallest_chart(tolerance: Str, span: Band?) -> Text {
-  in_band = "100.000000003 -0.25 0\n100.999999999 -0.25 0\n".repeat(5000)
+fn tallest_chart(tolerance: Str, span: Band?, others: Str) -> Text {
+  in_band = "100.000000003 -0.25 0\n100.999999999 -0.25 0\n".repeat(5000) + others
   measured = touchstone.parse("# MHz RI R 50.000000000000014\n0 1 0\n{in_band}110 2 0\n120 0 0")
   band = Band.read("100.000000001-101.000000001MHz") else panic("that's a band")
   parts = stock.parse("39.000000000000014nH{tolerance}, 27.000000000000014pF{tolerance}")
@@ -100,15 +100,21 @@ fn warning_lines(svg: Str) -> List<(F64, Text)> {
 test "four warnings are set apart, and stay inside the picture below the tallest panel" {
   (tolerance, advice_lines) = each(("", 3), (" ±1.2345678901234567%", 4))
   (span, span_lines) = each((none, 0), (Band.read("99.9999999997-110.000000001MHz"), 3))
-  svg = tallest_chart(tolerance, span)
+
+  // With three more frequencies, the third warning is of a gap.
+  (others, third_lines) =
+    each(("", 2), ("100.1 -0.25 0\n100.2 -0.25 0\n100.300000001 -0.25 0\n", 3))
+  svg = tallest_chart(tolerance, span, others)
   picture = svg_reader.read(svg)
   expect svg.contains("<polyline")
   expect picture.panel_texts("quiet").size == 2 + span_lines + 2
   expect picture.panel_texts("strong").find("Worst in band") == advice_lines
 
+  if tolerance.is_empty() and span is none { expect picture.shapes[0].get("height") == "920" }
+
   // The font is 15 pixels high, and its descenders reach 4 below the baseline.
   lines = warning_lines(svg)
-  expect lines.size == 3 + 2 + 2 + 1
+  expect lines.size == 3 + 2 + third_lines + 1
   expect lines.all(
     ((baseline, _)) => baseline + 4.0 <= svg_reader.number(picture.shapes[0].get("height"))
   )

@@ -115,7 +115,7 @@ fn figures(line: Str) -> List<Text> {
 }
 
 fn Chart.expect_panel(self, job: Job, fitted: [Element], report: Str) {
-  lines = job.lines_apart_from_span(report)
+  lines = job.main_lines(report)
   heading = @picture.panel_texts("quiet").join(" ")
   expect heading.starts_with(lines[0].trim_prefix("Band:").trim())
   if job.staying().size < job.loads.size {
@@ -129,6 +129,7 @@ fn Chart.expect_panel(self, job: Job, fitted: [Element], report: Str) {
   expect @picture.panel_texts("value") == fitted.flat_map(
     element => element.part.text().replace(" ±", "\n±").lines().map(line => "{line}")
   )
+  job.expect_gap_warning(@picture.panel_texts("warning").join(" "))
   expect @picture.panel_texts("bare")[1..] == figures(lines[1])
   matched: List<Text> = if fitted.is_empty() { ["", "", ""] } else { figures(lines[2]) }
   expect @picture.panel_texts("matched")[1..] == matched

@@ -55,6 +55,8 @@ pub fn Numeral.minus(self, other: Numeral) -> Numeral? {
   Numeral { digits: try @digits_at(exponent).checked_sub(other.digits_at(exponent)), exponent }
 }
 
+pub fn Numeral.is_below(self, other: Numeral) -> Bool { @minus(other) is none }
+
 pub fn Numeral.times(self, other: Numeral) -> Numeral {
   Numeral { digits: @digits.mul(other.digits), exponent: @exponent + other.exponent }
 }

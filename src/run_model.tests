@@ -172,9 +172,18 @@ fn Job.stocked_element(self, words: Str) -> Element {
   }) else panic("'{words}' isn't in stock")
 }
 
-// Checks the line for the span, if one is due, and returns the report's other lines.
-pub fn Job.lines_apart_from_span(self, report: Str) -> List<Str> {
+// Going by the offsets, two gaps each take 9 of the band's 20 MHz, and the lower one is named.
+pub fn Job.expect_gap_warning(self, warning: Str) {
+  (low, high) = (between(warning, " between ", " and "), between(warning, " and ", ","))
+  expect warning == "Nothing was measured between {low} and {high}, so sweep the band more finely."
+  expect read_hertz(low).is_near(@loads[3].hertz, 1.0)
+  expect read_hertz(high).is_near(@loads[4].hertz, 1.0)
+}
+
+// Checks the warning, and the line for the span if one is due. Returns the report's other lines.
+pub fn Job.main_lines(self, report: Str) -> List<Str> {
   var lines = report.lines()
+  @expect_gap_warning(lines.pop()?.strip_prefix("Warning: ") else panic("there's no warning"))
   left_out = @loads.size - @staying().size
   if @span is some(span) and left_out > 0 {
     line = lines.remove(1)
@@ -190,7 +199,7 @@ pub fn Job.lines_apart_from_span(self, report: Str) -> List<Str> {
 
 // Returns the elements that the report says to fit, which are two or none.
 pub fn Job.expect_report(self, report: Str) -> List<Element> {
-  lines = @lines_apart_from_span(report)
+  lines = @main_lines(report)
   expect lines[0].starts_with("Band: ") and lines[0].ends_with(", 5 measurements")
   @expect_figures(lines[1], "Bare:", [])
   if not @is_helped() {

@@ -276,6 +276,13 @@ pub fn Study.warnings(self) -> List<Text> {
     )
   }
 
+  // With five or more, a gap that takes over a third of the band is named.
+  claim if different >= 5 and @band.long_gap(@measured) is some(Band { low, high }) {
+    result.has(
+      "Nothing was measured between {units.format(low, "Hz")} and {units.format(high, "Hz")}, so sweep the band more finely."
+    )
+  }
+
   var found = List<Text>()
   swept = spanning(@measured.samples)
   if @band.low < swept.low or @band.high > swept.high {
@@ -295,6 +302,9 @@ pub fn Study.warnings(self) -> List<Text> {
   if @band.low < @band.high and frequencies < enough_frequencies {
     count = frequencies.with_noun("frequency was", "frequencies were")
     found.push("Only {count} measured in the band, so sweep it more finely.")
+  } else if @band.long_gap(@measured) is some(gap) {
+    (low, high) = (units.format(gap.low, "Hz"), units.format(gap.high, "Hz"))
+    found.push("Nothing was measured between {low} and {high}, so sweep the band more finely.")
   }
 
   if @measured.skipped_at_zero > 0 {

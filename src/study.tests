@@ -11,13 +11,18 @@ fn study_of(measurements: Str, band: Str, span: Str? = none) -> Study {
 
 const uneven = "10 0 0\n100 0 0\n101 0 0\n102 0 0\n106 0 0\n110 0 0\n900 0 0"
 
+fn gap_warning(low: Int, high: Int) -> Text {
+  "Nothing was measured between {low} MHz and {high} MHz, so sweep the band more finely."
+}
+
 test "the arcs' frequency depends only on the measurements in the band" {
   expect study_of(uneven, each("100-110MHz", "11-110MHz", "100-899MHz")).middle_sample().hertz
     == 106e6
 }
 
 test "a band is said to reach past the sweep only if it does" {
-  expect study_of(uneven, each("10-900MHz", "99-111MHz")).warnings().is_empty()
+  expect study_of(uneven, "99-111MHz").warnings().is_empty()
+  expect study_of(uneven, "10-900MHz").warnings() == [gap_warning(110, 900)]
   expect study_of(uneven, "9-105MHz").warnings() == [
     "The band reaches past the sweep, so only 10 MHz - 102 MHz was judged.",
     "Only 4 frequencies were measured in the band, so sweep it more finely.",
@@ -38,7 +43,16 @@ test "a band with fewer than five frequencies is warned of, unless it has no wid
 
   expect study_of(uneven, band).warnings()
     == ["Only {count} measured in the band, so sweep it more finely."]
-  expect study_of(uneven, each("100-110MHz", "10-110MHz", "100-100MHz")).warnings().is_empty()
+  expect study_of(uneven, "100-100MHz").warnings().is_empty()
+  expect study_of(uneven, "100-110MHz").warnings() == [gap_warning(102, 106)]
+  expect study_of(uneven, "10-110MHz").warnings() == [gap_warning(10, 100)]
+}
+
+// The band's width has more digits than a float holds.
+test "a gap is compared with the band exactly, however far apart the edges are" {
+  measurements = "1e-24 0 0\n100 0 0\n150 0 0\n200 0 0\n300 0 0"
+  expect study_of(measurements, "0.000000000000000001Hz-300MHz").warnings()
+    == [gap_warning(200, 300)]
 }
 
 test "a repeated frequency doesn't make up for a thinly measured band" {
@@ -91,7 +105,7 @@ test "a span that leaves nothing out isn't mentioned" {
 test "a repeated frequency is left out each time, and one at 0 Hz is only skipped" {
   found = study_of("0 1 0\n10 0 0\n{uneven}", "100-110MHz", "100-900MHz")
   expect found.span_text() == "100 MHz - 900 MHz, 2 measurements left out"
-  expect found.warnings() == ["Skipped 1 measurement at 0 Hz."]
+  expect found.warnings() == [gap_warning(102, 106), "Skipped 1 measurement at 0 Hz."]
 }
 
 test "a reflection above 1 is only warned of where it stays" {
@@ -103,8 +117,10 @@ test "a reflection above 1 is only warned of where it stays" {
 
 test "the whole file decides whether the band reaches past the sweep" {
   expect study_of(uneven, "99-111MHz", "99-111MHz").warnings().is_empty()
-  expect study_of(uneven, "99-901MHz", "99-901MHz").warnings()
-    == ["The band reaches past the sweep, so only 100 MHz - 900 MHz was judged."]
+  expect study_of(uneven, "99-901MHz", "99-901MHz").warnings() == [
+    "The band reaches past the sweep, so only 100 MHz - 900 MHz was judged.",
+    gap_warning(110, 900),
+  ]
 }
 
 test "a span that cuts into the band, or misses it, can't hide the band's worst measurement" {

@@ -24,7 +24,7 @@ pub Percentage is FromText {
   fn read(text: Str) -> Percentage? {
     (digits, "%") = units.split_unit(text) else return none
     percent = try Numeral.read(digits)
-    if percent.minus(Numeral.of(100.0)) is none { Percentage { percent } } else { none }
+    if percent.is_below(Numeral.of(100.0)) { Percentage { percent } } else { none }
   }
 }
 
