@@ -514,6 +514,15 @@ test "a gap can start at a measurement that the span leaves out" with scenarios 
   })
 }
 
+test "a part's code isn't read as farads" with scenarios {
+  with_tool(() => {
+    expect run_with_stock(six_steps, "5.6nH\n101F\n", "--band 850-910MHz") == refusal(
+      1,
+      "stock.txt:2: '101F' needs a prefix, as in 4.7nH or 10pF, since it could be a part's code",
+    )
+  })
+}
+
 const inside_900_to_950 =
   "910 -0.41665 0.13505\n920 -0.37237 0.20055\n930 -0.32155 0.25940\n940 -0.26548 0.31084"
 
