@@ -17,6 +17,22 @@ test "an entry that could be misread is refused" {
   expect parse("1nH\n{entry}") fails LineError { line_number: 2, .. }
 }
 
+test "a value needs a prefix exactly if it's 0.001 or more" (kind: Kind, digits: u16, places: u8) {
+  (whole, exponent) = (Int(digits) + 1, 3 - Int(places) % 12)
+  value = F64.from_decimal(whole, exponent)
+  number = each("{whole}e{exponent}", value.without_exponent(), "+0{value.without_exponent()} ")
+  tolerance = each("", " ±1%")
+  entry = "{number}{kind.unit}{tolerance}"
+  if value >= 0.001 {
+    expect parse("1nH\n{entry}") fails LineError { line_number: 2, message }
+      and message.starts_with("'{entry}' needs a prefix")
+  } else {
+    expect parse(entry)[0].marked() == Part { kind, value }
+  }
+
+  expect parse("{whole}e{exponent + 3}m{kind.unit}{tolerance}")[0].marked() == Part { kind, value }
+}
+
 expect parse(each("", "# 1nH", ",")) fails LineError { line_number: none, .. }
 
 test "a part is printed with exactly its stocked value" (kind: Kind, digits: u32, places: u8) {
