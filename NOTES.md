@@ -14,7 +14,7 @@ None.
 8. Adding measurements at 0 Hz to my sweep changes nothing in the report or the chart, apart from the warning that they were skipped.
 9. If my band has any width and was judged on fewer than five different frequencies, both the report and the chart tell me so.
 10. With my parts anywhere within their tolerances, no measured frequency in the band reflects more than the judged figure, which beats my bare antenna.
-11. With no tolerance above zero, and nothing left out by `--span`, the report and the chart are exactly as they were before parts had tolerances, except as rules 14 and 15 require.
+11. With no tolerance above zero, and nothing left out by `--span`, the report and the chart are exactly as they were before parts had tolerances, except as rules 14 and 15 require, and unless a value is refused for having no prefix.
 12. If `--span` left any measurement out, both the report and the chart tell me how many.
 13. Without `--span`, or with one that leaves nothing out, the report and the chart are exactly as they were before there were spans, with the same exceptions as rule 11.
 14. Rewriting a frequency as another that rounds to the same 12 digits changes nothing in the report or the chart.
@@ -25,6 +25,7 @@ None.
 - A pair's judged figure has to be below the bare antenna's worst reflection by more than 0.001, even where less would help a very short antenna.
 - Parts are ideal apart from their tolerances, with no loss or self-resonance.
 - A part with no tolerance, or one of zero, is exact. An entry's own tolerance, even zero, outranks `--tolerance`, which takes only a percentage from 0 to below 100.
+- Only a part's value has to have a prefix from 0.001 up. A tolerance's amount doesn't, as in `100mH ±0.01H`.
 - A part's limits are its marked value minus and plus its tolerance. An entry is refused with its line's number if a limit is outside the range for values, even by `--tolerance`, or if its tolerance is negative, unreadable or in the wrong unit.
 - A tolerance keeps every digit that it's written with. One that isn't zero, but is too small for a float, such as `1e-999%`, counts as unreadable.
 - One value listed with two tolerances is two different parts. The two parts of a pair vary independently, even when one entry is used twice.

@@ -18,7 +18,9 @@ Without `--out`, the SVG goes to standard output. The report always goes to stan
   25 ohms is written as 0.5. Measurements at 0 Hz are skipped. The last line needs no line end, so a
   sweep that's cut off inside its last number can't be told from a whole one.
 - **The stock list** has values such as `4.7nH` or `10 pF`, with commas or line ends between them.
-  The prefixes are f, p, n, u (or µ) and m, and `#` starts a comment.
+  The prefixes are f, p, n, u (or µ) and m, and `#` starts a comment. A value with no prefix is
+  refused if it's 0.001 H or F or more, since it could be a part's code, such as `101F` for 100 pF.
+  A smaller one, such as `5.6e-12F`, needs none.
 - **The band** is written as `850-886MHz` or `900MHz-1.1GHz`.
 
 Every frequency, in the sweep, `--band` and `--span`, is taken to the nearest 12 significant digits,

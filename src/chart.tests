@@ -135,7 +135,7 @@ test "with everyday numbers, the limits and four warnings fit in the usual pictu
 test "the panel gives the span and the count, below the band" {
   svg = chart_of(
     "80 0 0\n90 0 0\n100 -0.25 0\n101 -0.25 0\n110 0 0",
-    each("39nH, 27pF", "39nH ±5%, 27pF", "1H"),
+    each("39nH, 27pF", "39nH ±5%, 27pF", "1000mH"),
     Band.read("85-105MHz"),
   )
 
@@ -181,8 +181,8 @@ test "a chart has finite numbers at the ends of every range" {
   measured = touchstone.parse("# Hz RI R {ohms}\n2 -1e18 0\n{hertz} {reflection}")
   parts = stock.parse(
     each(
-      "1e-18H, 0.1H, 1e18H, 1e-18F, 0.1F, 1e18F",
-      "2e-18H ±50%, 0.1H ±1%, 8e17H ±25%, 2e-18F ±50%, 0.1F ±1%, 8e17F ±25%",
+      "1e-18H, 100mH, 1e21mH, 1e-18F, 100mF, 1e21mF",
+      "2e-18H ±50%, 100mH ±1%, 8e20mH ±25%, 2e-18F ±50%, 100mF ±1%, 8e20mF ±25%",
     )
   )
   svg = draw(
@@ -227,7 +227,7 @@ fn expect_coarse_warning(steps: [Int], low: Int, high: Int, span: (Int, Int)?) {
   found = Study.of(
     measured,
     band_at(first + low, first + high, exponent),
-    stock.parse(each("39nH, 27pF", "1H")),
+    stock.parse(each("39nH, 27pF", "1000mH")),
     span.map(((from, to)) => band_at(first + from, first + to, exponent)),
   ) else panic("the band has samples")
 

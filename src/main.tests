@@ -259,7 +259,7 @@ test "an entry is refused if --tolerance takes it out of range" with scenarios {
   with_tool(() => {
     expect run_with_stock(
       five_steps,
-      "1e17H\n1pF",
+      "1e20mH\n1pF",
       "-b 850-890MHz --tolerance 99.999999999999999999%",
     ) == refusal(1, "stock.txt:2: '1pF' has a tolerance that takes it outside 1e-18 to 1e18 H or F")
   })
@@ -772,7 +772,7 @@ test "with no tolerance above zero, the chart is what it always was" with scenar
       "5.6nH, 10nH, 3.3pF, 5.6pF",
       "78e5058e99af45c5f4377b5380b9a3d49efacfa5bc1a2115368d295c383da3fa",
     ),
-    ("1H", "bb19b5ff5f34b901156711a5575329aff5d14e1014b359f92e0781a8633a6607"),
+    ("1000mH", "bb19b5ff5f34b901156711a5575329aff5d14e1014b359f92e0781a8633a6607"),
   )
 
   with_tool(() => {

@@ -47,17 +47,18 @@ test "one bad frequency counts if it's in the band, and not otherwise" {
 
 test "nothing is offered for a perfect antenna, or from parts that do next to nothing" {
   expect advice([Load { ..low_load, resistance: 50.0 }], everywhere, drawer) == "nothing helps"
-  expect advice([Load { ..low_load, reactance: -9.0 }], everywhere, "1pH, 1F") == "nothing helps"
+  expect advice([Load { ..low_load, reactance: -9.0 }], everywhere, "1pH, 1000mF")
+    == "nothing helps"
   expect verdict_on(sweep_of([low_load]), everywhere, []) == :nothing_helps
 }
 
 // A huge capacitor in series, or a huge coil in parallel, does nothing, so these tie exactly.
 test "a tie goes to series before parallel, and then to the value that's listed first" {
   whip = Load { hertz: 100e6, resistance: 50.0, reactance: -94.0 }
-  expect advice([whip], everywhere, "1e18H, 150nH, 1e18F") == "series 150 nH, series 1 EF"
-  expect advice([whip], everywhere, "1e18H, 150nH") == "series 150 nH, parallel 1 EH"
-  expect advice([whip], everywhere, "1e17F, 1e18F, 150nH") == "series 100 PF, series 150 nH"
-  expect advice([whip], everywhere, "1e18F, 1e17F, 150nH") == "series 1 EF, series 150 nH"
+  expect advice([whip], everywhere, "1e21mH, 150nH, 1e21mF") == "series 150 nH, series 1 EF"
+  expect advice([whip], everywhere, "1e21mH, 150nH") == "series 150 nH, parallel 1 EH"
+  expect advice([whip], everywhere, "1e20mF, 1e21mF, 150nH") == "series 100 PF, series 150 nH"
+  expect advice([whip], everywhere, "1e21mF, 1e20mF, 150nH") == "series 1 EF, series 150 nH"
 }
 
 // Parts could bring 1.5 nearer to 1, which would look like an improvement.
@@ -159,9 +160,9 @@ fn in_series(stock_list: Str) -> Pair {
 test "a tie between limits goes to low, and one between frequencies to the lowest" {
   samples = [100e6, 101e6].map(hertz => Sample { hertz, reflection: complex.polar(0.5, 60.0) })
   (stock_list, first, second, at) = each(
-    ("1e17F ±5%, 1e17F ±5%", Limit.low, Limit.low, 0),
-    ("1nH ±5%, 1e17F ±5%", Limit.high, Limit.low, 1),
-    ("1e17F ±5%, 1nH ±5%", Limit.low, Limit.high, 1),
+    ("1e20mF ±5%, 1e20mF ±5%", Limit.low, Limit.low, 0),
+    ("1nH ±5%, 1e20mF ±5%", Limit.high, Limit.low, 1),
+    ("1e20mF ±5%, 1nH ±5%", Limit.low, Limit.high, 1),
   )
 
   expect worst_trial(in_series(stock_list), samples, 50.0)
@@ -177,7 +178,7 @@ test "a tie goes to the lowest frequency before the limits count, even if it's r
     reflection: complex.Complex { re: F64(points[at].0), im: F64(points[at].1) } / 200.0,
   })
 
-  pair = in_series("70H ±10%, 30H ±10%")
+  pair = in_series("70000mH ±10%, 30000mH ±10%")
   judged = judged_mismatch(pair, samples, 50.0)
   var tied = List<(F64, Int, Int)>()
   for sample in samples {
@@ -200,7 +201,7 @@ test "scouting finds the same pair as the plain search, ties included" (
   stocked: [SomePart; 3],
   seed: u8,
 ) {
-  var parts = stock.parse("1e17F ±5%, 1e17F ±1%, 1e16F, 1e17H ±5%, 1e16H ±5%")
+  var parts = stock.parse("1e20mF ±5%, 1e20mF ±1%, 1e19mF, 1e20mH ±5%, 1e19mH ±5%")
     + stocked.map(part => part.within(2))
   var rng = random.new(seed)
   rng.shuffle(edit parts)

@@ -46,6 +46,7 @@ pub fn Part.at(self, limit: Limit) -> Part {
 // Each message follows the entry that's at fault.
 table Problem   | message: Str {
   bad_value     | "isn't a value such as 4.7nH or 10pF, from 1e-18 to 1e18 H or F"
+  no_prefix     | "needs a prefix, as in 4.7nH or 10pF, since it could be a part's code"
   bad_tolerance | "needs a tolerance of 0 or more, as a percentage or in the part's own unit"
   bad_limit     | "has a tolerance that takes it outside 1e-18 to 1e18 H or F"
 }
@@ -72,7 +73,7 @@ pub fn parse(text: Str, usual: Percentage? = none) -> List<Part> {
 
 fn parse_entry(entry: Str, usual: Percentage?) -> Part {
   (value_text, tolerance_text) = entry.cut_text(if entry.contains("±") { "±" } else { "+/-" })
-  part = parse_value(value_text) else fail Problem.bad_value
+  part = parse_value(value_text)
   deviation: Deviation = if tolerance_text is some(written) {
     parse_deviation(written, part.kind) else fail Problem.bad_tolerance
   } else {
@@ -91,15 +92,22 @@ fn parse_deviation(text: Str, kind: Kind) -> Deviation? {
   :amount(number.scaled(try prefix_power(try unit.strip_suffix(kind.unit))))
 }
 
-fn parse_value(text: Str) -> Part? {
+fn parse_value(text: Str) -> Part {
   (number, unit) = units.split_unit(text)
   for kind in Kind.all {
     if unit.strip_suffix(kind.unit) is some(prefix) {
-      return Part { kind, value: try units.parse_scaled(number, try prefix_power(prefix)) }
+      if prefix.is_empty() and needs_prefix(number) { fail Problem.no_prefix }
+      power = prefix_power(prefix) else fail Problem.bad_value
+      return Part { kind, value: units.parse_scaled(number, power) else fail Problem.bad_value }
     }
   }
 
-  none
+  fail Problem.bad_value
+}
+
+// A code such as 101F, which marks 100 pF, would otherwise pass for a value.
+fn needs_prefix(number: Str) -> Bool {
+  Numeral.read(number) is some(value) and not value.is_below(Numeral.of(0.001))
 }
 
 // There's no M, since old parts lists write MF for microfarads.

@@ -33,6 +33,13 @@ test "a value needs a prefix exactly if it's 0.001 or more" (kind: Kind, digits:
   expect parse("{whole}e{exponent + 3}m{kind.unit}{tolerance}")[0].marked() == Part { kind, value }
 }
 
+test "the need for a prefix starts at exactly 0.001, and doesn't apply to a tolerance" {
+  expect parse(each("0.001F", "1e-3 H", "1e19F")) fails LineError { line_number: 1, message }
+    and message.contains("needs a prefix")
+  expect parse("0.00099999999999999999999F").size == 1
+  expect parse("100mH ±0.01H") == parse("100mH ±10mH")
+}
+
 expect parse(each("", "# 1nH", ",")) fails LineError { line_number: none, .. }
 
 test "a part is printed with exactly its stocked value" (kind: Kind, digits: u32, places: u8) {
@@ -99,12 +106,12 @@ test "a tolerance that's negative, unreadable or in the wrong unit is refused" {
 expect parse(each("±5%", "1nH 5%", "1nH +-5%", "1nH ±1,5%")) fails LineError { line_number: 1, .. }
 
 test "both limits have to be in the range for values, edges included" {
-  entry = each("0.5pF ±0.5pF", "1nH ±100%", "1nH ±2nH", "1pF ±0.9999991pF", "1e18H ±0.001%")
+  entry = each("0.5pF ±0.5pF", "1nH ±100%", "1nH ±2nH", "1pF ±0.9999991pF", "1e21mH ±0.001%")
   expect parse("1nH\n{entry}") fails LineError { line_number: 2, message }
     and message == "'{entry}' has a tolerance that takes it outside 1e-18 to 1e18 H or F"
 
   expect parse(each("1pF ±0.999999pF", "1pF ±99.9999%"))[0].tolerance?.low == 1e-18
-  expect parse("8e17H ±25%")[0].tolerance?.high == 1e18
+  expect parse("8e20mH ±25%")[0].tolerance?.high == 1e18
 }
 
 test "a part with any tolerance reads back as it's printed" (kind: Kind, digits: u32, share: u16) {
