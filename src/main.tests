@@ -514,6 +514,27 @@ test "a gap can start at a measurement that the span leaves out" with scenarios 
   })
 }
 
+test "a frequency keeps its twelfth digit, and a part's value keeps them all" with scenarios {
+  measurements = """
+    850 -0.49953 -0.32650
+    860 -0.50890 -0.24887
+    870 -0.50916 -0.16949
+    876 -0.50478 -0.12164
+    880 -0.49995 -0.08986
+    886.000000001 -0.48984 -0.04260
+    """
+
+  stock_list = "6.800000000000001nH, 5.599999999999999e-12F\n"
+  with_tool(() => {
+    expect_report(run_with_stock(measurements, stock_list, "--band 850-886MHz"), """
+      Band:    850 MHz - 886 MHz, 5 measurements
+      Bare:    worst reflection 0.597 at 850 MHz (SWR 3.96, return loss 4.5 dB)
+      Matched: worst reflection 0.332 at 880 MHz (SWR 2.00, return loss 9.6 dB)
+      From the antenna, fit 6.800000000000001 nH in series, then 5.599999999999999 pF in parallel.
+      """)
+  })
+}
+
 test "a part's code isn't read as farads" with scenarios {
   with_tool(() => {
     expect run_with_stock(six_steps, "5.6nH\n101F\n", "--band 850-910MHz") == refusal(

@@ -1,7 +1,7 @@
 import ./network { Placement }
 import ./run_model { between }
 import ./stock
-import ./svg_reader { number }
+import ./svg_reader { Shape, number }
 
 test "each part has its own symbol and value, and the first is next to the antenna" {
   first = Element { placement: each(Placement.all), part: Part { kind: :coil, value: 4.7e-9 } }
@@ -55,4 +55,30 @@ test "each tolerance is below its value, and neither label can reach the other" 
       expect size == 15.0 or line.text.char_count() > 9
     }
   }
+}
+
+// Returns how far a label reaches to each side of its part's center. The style sheet's size is 15.
+fn half_width(line: Shape) -> F64 {
+  style = line.get("style")
+  size = if style.is_empty() { 15.0 } else { number(between(style, "font-size: ", "px")) }
+  size * widest(line.text) / 2.0
+}
+
+// Checks that the labels give both parts in full, and are clear of each other and the antenna.
+fn expect_clear_labels(first: Str, second: Str) {
+  [left, right] = stock.parse("{first}, {second}").map(part => Element { placement: :series, part })
+    else panic("there are two parts")
+  picture = svg_reader.read(draw(Pair { first: left, second: right }).text())
+  var taken_to = 38.0  // This is the antenna's right tip.
+  for (group, center, part) in [("part1", first_x, left.part), ("part2", second_x, right.part)] {
+    lines = picture.shapes.filter(shape => shape.group == group and shape.has_class("value"))
+    expect lines.map(line => line.text).join(" ") == part.text()
+    reach = lines.map(half_width).max() else panic("there's a label")
+    expect F64(center) - reach > taken_to
+    taken_to = F64(center) + reach
+  }
+}
+
+test "long exact values stay clear of each other and the antenna" {
+  expect_clear_labels("6.800000000000001nH", "5.599999999999999pF")
 }
