@@ -38,13 +38,17 @@ fn widest(text: Str) -> F64 {
   })
 }
 
+fn in_series(first: Str, second: Str) -> Pair {
+  [left, right] = stock.parse("{first}, {second}").map(part => Element { placement: :series, part })
+    else panic("there are two parts")
+  Pair { first: left, second: right }
+}
+
 test "each tolerance is below its value, and neither label can reach the other" {
   long = "27.000000000000013 pF ±1.2345678901234567%"
   first = each("39 nH", "2.2 nH ±0.25 nH", "999.999 mH ±123.45 mH", long)
   second = each("1.8 pF ±2.5%", "500 fF ±100 fF", long)
-  [left, right] = stock.parse("{first}, {second}").map(part => Element { placement: :series, part })
-    else panic("there are two parts")
-  picture = svg_reader.read(draw(Pair { first: left, second: right }).text())
+  picture = svg_reader.read(draw(in_series(first, second)).text())
   for (group, expected) in [("part1", first), ("part2", second)] {
     lines = picture.shapes.filter(shape => shape.group == group and shape.has_class("value"))
     expect lines.map(line => line.text).join(" ") == expected
@@ -66,11 +70,13 @@ fn half_width(line: Shape) -> F64 {
 
 // Checks that the labels give both parts in full, and are clear of each other and the antenna.
 fn expect_clear_labels(first: Str, second: Str) {
-  [left, right] = stock.parse("{first}, {second}").map(part => Element { placement: :series, part })
-    else panic("there are two parts")
-  picture = svg_reader.read(draw(Pair { first: left, second: right }).text())
+  pair = in_series(first, second)
+  picture = svg_reader.read(draw(pair).text())
   var taken_to = 38.0  // This is the antenna's right tip.
-  for (group, center, part) in [("part1", first_x, left.part), ("part2", second_x, right.part)] {
+  for (group, center, part) in [
+    ("part1", first_x, pair.first.part),
+    ("part2", second_x, pair.second.part),
+  ] {
     lines = picture.shapes.filter(shape => shape.group == group and shape.has_class("value"))
     expect lines.map(line => line.text).join(" ") == part.text()
     reach = lines.map(half_width).max() else panic("there's a label")
@@ -81,4 +87,26 @@ fn expect_clear_labels(first: Str, second: Str) {
 
 test "long exact values stay clear of each other and the antenna" {
   expect_clear_labels("6.800000000000001nH", "5.599999999999999pF")
+}
+
+// A value with any number of digits and any prefix, and maybe a tolerance.
+data SomeEntry { kind: Kind, digits: u64, size: u8, power: u8, percent: u64? }
+
+fn SomeEntry.written(self) -> Text {
+  digits = "{@digits}1234567890123456".first_bytes(@size % 17)
+  tolerance = @percent.map(percent => " ±1.{percent}%") else ""
+  "3.{digits}e{Int(@power) % 36 - 6}p{@kind.unit}{tolerance}"
+}
+
+test "any two parts' labels stay clear of each other and the antenna" (
+  first: SomeEntry,
+  second: SomeEntry,
+) {
+  expect_clear_labels(first.written(), second.written())
+}
+
+test "an exact value of up to five digits keeps the usual size, whatever the other's is" {
+  short = each("1 pF", "4.7 nH", "999.99 mH", "1.2345 µF")
+  circuit = draw(in_series(short, each("1 nH", "6.800000000000001 nH"))).text()
+  expect circuit.contains("<text class=\"value\" y=\"-22\">{short}</text>")
 }
