@@ -14,7 +14,7 @@ None.
 8. Adding measurements at 0 Hz to my sweep changes nothing in the report or the chart, apart from the warning that they were skipped.
 9. If my band has any width and was judged on fewer than five different frequencies, both the report and the chart tell me so.
 10. With my parts anywhere within their tolerances, no measured frequency in the band reflects more than the judged figure, which beats my bare antenna.
-11. With no tolerance above zero, and nothing left out by `--span`, the report and the chart are exactly as they were before parts had tolerances, except as rules 14 and 15 require, and unless a value is refused for having no prefix.
+11. With no tolerance above zero, and nothing left out by `--span`, the report and the chart are exactly as they were before parts had tolerances, apart from rounded frequencies, the warning of a gap, the refusal of a value that needs a prefix, and labels of more than five digits.
 12. If `--span` left any measurement out, both the report and the chart tell me how many.
 13. Without `--span`, or with one that leaves nothing out, the report and the chart are exactly as they were before there were spans, with the same exceptions as rule 11.
 14. Rewriting a frequency as another that rounds to the same 12 digits changes nothing in the report or the chart.
@@ -32,21 +32,22 @@ None.
 - `Matched:`, the arcs and the matched sweep are at the marked values. Unless both parts are exact, a `Limits:` line gives the judged figure, and says whether each part is `low`, `high` or `exact` there. A tie goes to the lowest frequency, and then to low before high, part 1 first.
 - The advice and the circuit name each tolerance, with no needless zeros. A percentage stays one, an amount takes its value's prefix, and an exact part shows none.
 - If no pair is offered, but one would be were every part exact, the advice says so.
-- With a `Limits:` line, the chart has a faint trace of the band for each combination of limits, and its own circle at the judged figure. The key names both, and the table has the judged figures. The circuit's labels don't overlap, and all four warnings still fit: a long label is set smaller, and the picture grows taller if its panel needs that.
+- With a `Limits:` line, the chart has a faint trace of the band for each combination of limits, and its own circle at the judged figure. The key names both, and the table has the judged figures.
+- The circuit's labels keep every digit, and stay clear of each other and the antenna. One of more than nine characters, such as a value of six digits, is set smaller.
 - A single part is never offered, even where it would beat every pair. A pair may use one value twice.
 - If pairs tie, series comes before parallel, and then the value that's listed first. The part at the antenna is compared first. Rounding can decide between pairs that only tie on paper.
 - The arcs are drawn at the measurement nearest the middle of those in the band.
 - A grid label is rounded to two places, or to as many more as it takes to keep four digits.
 - `--span` is written as `--band` is, and leaves out each measurement that's outside both the span and the band. Those on an edge stay. A span may reach past the sweep, or hold no measurements, with no warning. A bad line is refused even outside it.
 - A span that cuts into the band, or misses it, gets no refusal or warning. The band's measurements always stay, and aren't counted as left out.
-- If anything was left out, a `Span:` line follows `Band:` with the span and the count, and the panel gives both. The picture grows taller if its panel then needs that. A repeated frequency counts each time. Measurements at 0 Hz don't count, and keep their own warning.
+- If anything was left out, a `Span:` line follows `Band:` with the span and the count, and the panel gives both. A repeated frequency counts each time. Measurements at 0 Hz don't count, and keep their own warning.
 - Both sweeps are drawn only through the measurements that stay. If some were left out between the span and the band, the trace has a break there.
 - A band that reaches past the sweep is judged on what was measured, with a warning. The whole file decides that, whatever the span.
 - A reflection above 1 gets a warning, which counts only the measurements that stay. One of 1 or more in the band, to within 1e-12, means that no pair is offered, since every measurement there counts.
 - A band whose edges differ, and that holds from one to four different measured frequencies, gets a warning with that count, whether or not a pair is offered. A repeated frequency counts once there, though the `Band:` line counts every measurement.
 - Any other band gets a warning that names its longest gap, if that's more than a third of its width, whether or not a pair is offered. A tie goes to the lowest gap, and lengths are compared exactly, in decimal. The whole file decides, whatever the span, but a measurement at 0 Hz starts no gap.
 - A measurement whose frequency is written as exactly zero, such as `-0.0` or `0.000E+09`, is skipped, and one warning gives the count. Its line still has to follow the option line and have two numbers, whose values play no part. As on any line, `nan`, `inf` and `1e999` don't count as numbers.
-- The warnings come in this order: a band past the sweep, a reflection above 1, a thinly measured band or else a gap, and measurements at 0 Hz. None changes the exit code. The chart's panel sets each apart from the next, and has room for all four.
+- The warnings come in this order: a band past the sweep, a reflection above 1, a thinly measured band or else a gap, and measurements at 0 Hz. None changes the exit code. The chart's panel sets each apart from the next, and has room for all four: the picture grows taller if its panel needs that.
 - A point with a reflection above 1.05 isn't drawn, and leaves a break in its trace.
 - Measurements may come in any order, and if a frequency is repeated, each one counts.
 - In either file, a line ends with any of Unicode's line breaks: LF, CR LF, CR, VT, FF, NEL, or the line or paragraph separator.

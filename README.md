@@ -138,7 +138,8 @@ They leave out three things:
 - That adding measurements at 0 Hz changes nothing in the report or the chart but their warning.
 - The other warnings, and that no other band is called thinly measured or said to have a gap. That
   the panel shows each warning, set apart, and has room for all four.
-- How a tie is settled, the frequency of the arcs, and the drawing of the circuit.
+- How a tie is settled, the frequency of the arcs, and the drawing of the circuit, including that
+  its labels stay clear of each other and the antenna.
 - Size: 100,001 measurements with 1,000 parts, which take under a second, with tolerances or
   without. The search grows with the square of the stock list, and 10,000 exact parts took
   about 15 seconds when timed by hand. A stock of exact parts in hundreds of tiny, rising steps can

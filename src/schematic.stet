@@ -27,14 +27,14 @@ table symbol(kind: Kind) -> Str {
 const label_characters = 9
 const label_font_size = 15.0
 
-// A longer line is set smaller, so that it can't reach the other part's.
+// A longer line is set smaller, so that it can't reach the other part's or the antenna.
 fn fitted_line(text: Str, y: Int) -> Html {
   size = label_font_size * F64(label_characters) / F64(max(text.char_count(), label_characters))
   "<text class='value' y='{y}' style='font-size: {size.round_to(2)}px'>{text}</text>"
 }
 
 fn label(part: Part, room: Int) -> Html {
-  if room == 0 {
+  if room == 0 and part.value_text().char_count() <= label_characters {
     return "<text class=\"value\" y=\"-22\">{part.value_text()}</text>"
   }
 
