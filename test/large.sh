@@ -51,3 +51,12 @@ awk 'BEGIN {
 timeout 20 "$PROGRAM" antenna.s1p --stock rising.txt --band 800MHz-1GHz --out chart.svg 2> report
 cat report
 grep -qF 'Limits: ' report
+
+# So it is with exact parts.
+awk 'BEGIN {
+  for (i = 1; i <= 500; i++) printf "%.3fnH\n", 6 + i / 500
+  for (i = 1; i <= 500; i++) printf "%.7fpF\n", 2 + i / 5000000
+}' > exact.txt
+timeout 20 "$PROGRAM" antenna.s1p --stock exact.txt --band 800MHz-1GHz --out chart.svg 2> report
+cat report
+grep -qF 'fit 6.26 nH in parallel, then 2.0001 pF in parallel' report
