@@ -195,6 +195,39 @@ test "a tie goes to the lowest frequency before the limits count, even if it's r
   expect tied.min() == (F64(samples[at].hertz), Int(corner.first), Int(corner.second))
 }
 
+// Tries every pair across the whole band, in the order that settles ties.
+fn first_best_pair(samples: [Sample], parts: [Part], limit: F64) -> Pair? {
+  elements = Placement.all.flat_map(placement => parts.map(part => Element { placement, part }))
+  var best: Pair? = none, lowest = limit
+  for first in elements {
+    for second in elements {
+      judged = judged_mismatch(Pair { first, second }, samples, 50.0)
+      if judged < lowest {
+        best = Pair { first, second }
+        lowest = judged
+      }
+    }
+  }
+
+  best
+}
+
+// Most of these do nothing, so many pairs tie.
+test "the search finds the same pair as trying each in turn, ties included" (
+  antennas: [SomeLoad; 2],
+  stocked: [SomePart; 3],
+  seed: u8,
+) {
+  var parts = stock.parse("1e20mF ±5%, 1e20mF ±1%, 1e19mF, 1e20mH ±5%, 1e19mH ±5%")
+    + stocked.map(part => part.within(2))
+  if each(false, true) { parts = parts.map(part => part.marked()) }
+  var rng = random.new(seed)
+  rng.shuffle(edit parts)
+  samples = antennas[..each(1, 2)].map(antenna => antenna.load().sample(50.0))
+  offered = if recommend(samples, 50.0, parts) is :fit(pair) { pair } else { none }
+  expect offered == first_best_pair(samples, parts, worst_mismatch(none, samples, 50.0) - 0.001)
+}
+
 // Most of these do nothing, so many pairs tie.
 test "scouting finds the same pair as the plain search, ties included" (
   antenna: SomeLoad,

@@ -60,3 +60,31 @@ awk 'BEGIN {
 timeout 20 "$PROGRAM" antenna.s1p --stock exact.txt --band 800MHz-1GHz --out chart.svg 2> report
 cat report
 grep -qF 'fit 6.26 nH in parallel, then 2.0001 pF in parallel' report
+
+# No way of listing those parts is slow, or changes the pair. That includes listing the best two so
+# often that many pairs tie, and having a tolerance on one useless part or on them all.
+grep nH exact.txt > coils.rising
+grep pF exact.txt > capacitors.rising
+for kind in coils capacitors; do tac $kind.rising > $kind.falling; done
+yes 6.26nH | head -n 500 > coils.repeated
+yes 2.0001pF | head -n 500 > capacitors.repeated
+
+# Two parts in parallel are the same circuit in either order.
+expect_quick_match() {
+  timeout 20 "$PROGRAM" antenna.s1p --band 800MHz-1GHz --out chart.svg "$@" 2> report &&
+    grep -q ' 6\.26 nH [^,]*in parallel' report &&
+    grep -q ' 2\.0001 pF [^,]*in parallel' report ||
+    { echo "slow or wrong with $lists and $*: $(cat report)"; exit 1; }
+}
+
+for coils in coils.*; do
+  for capacitors in capacitors.*; do
+    for lists in "$coils $capacitors" "$capacitors $coils"; do
+      cat $lists > listed.txt
+      echo '1fF ±1%' | cat listed.txt - > one_inexact.txt
+      expect_quick_match --stock listed.txt
+      expect_quick_match --stock one_inexact.txt
+      expect_quick_match --stock listed.txt --tolerance 0.000001%
+    done
+  done
+done
