@@ -141,8 +141,7 @@ They leave out three things:
 - How a tie is settled, the frequency of the arcs, and the drawing of the circuit, including that
   its labels stay clear of each other and the antenna.
 - Size: 100,001 measurements with 1,000 parts, which take under a second, with tolerances or
-  without. The search grows with the square of the stock list, and 10,000 exact parts took
-  about 15 seconds when timed by hand. A stock of exact parts in hundreds of tiny, rising steps can
-  take over a minute, even with only 1,000 parts.
+  without, even if the values rise or fall in tiny steps. The search grows with the square of the
+  stock list, and 10,000 exact parts took about 4 seconds when timed by hand.
 
 Indexes and ranges that the compiler couldn't prove safe are checked at run time.

@@ -210,12 +210,7 @@ pub fn recommend(samples: [Sample], ohms: Quantity, parts: [Part]) -> Verdict {
   limit = unmatched - min_improvement
   prove limit <= unmatched
   elements = placed(parts)
-  is_all_exact = parts.all(part => part.is_exact())
-  best = if is_all_exact {
-    best_pair(samples, ohms, elements, limit)
-  } else {
-    scouted_best_pair(samples, ohms, elements, limit)
-  }
+  best = best_pair(samples, ohms, elements, limit)
 
   prove every other: Pair {
     if uses_stock(other, parts) {
@@ -224,8 +219,8 @@ pub fn recommend(samples: [Sample], ohms: Quantity, parts: [Part]) -> Verdict {
   }
 
   if best is some(pair) { return :fit(pair) }
-  if is_all_exact { return :nothing_helps }
-  if_exact = best_pair(samples, ohms, shuffled(placed(parts.map(part => part.marked()))), limit)
+  if parts.all(part => part.is_exact()) { return :nothing_helps }
+  if_exact = best_pair(samples, ohms, placed(parts.map(part => part.marked())), limit)
   if if_exact is none { :nothing_helps } else { :only_if_exact }
 }
 
@@ -263,67 +258,72 @@ spec fn is_best(
     }
 }
 
-// Each pair that's the best so far is tried across the whole band. In a sorted stock list there can
-// be thousands of those, but in a shuffled one there are few.
-fn shuffled(elements: [Element]) -> List<Element> {
-  claim every element: Element { is_listed(element, result) == is_listed(element, elements) }
+// Returns the elements' positions, in the order to try them. Each pair that's the best so far is
+// tried across the whole band. In a sorted stock list there can be thousands of those, but in a
+// shuffled one there are few.
+fn search_order(elements: [Element]) -> List<Size> {
+  claim every at in result { at < elements.size }
+  claim every at in 0..elements.size { result.has(at) }
 
-  var mixed = copy elements, rng = random.new(0)
-  rng.shuffle(edit mixed)
-  mixed
-}
+  var order: List<Size> = List.filled_by(elements.size, at => at), rng = random.new(0)
+  rng.shuffle(edit order)
 
-// Returns what `best_pair` does. It searches twice, which pays where each pair has several corners:
-// in a shuffled order for the lowest figure, and then in the listed order to settle ties.
-fn scouted_best_pair(samples: [Sample], ohms: Quantity, elements: [Element], limit: F64) -> Pair? {
-  require not samples.is_empty(), not limit.is_nan()
-
-  claim is_best(result, samples, ohms, elements, limit)
-
-  scouted = try best_pair(samples, ohms, shuffled(elements), limit)
-  just_above = judged_mismatch(scouted, samples, ohms).nextafter(limit)
-  best_pair(samples, ohms, elements, just_above)
+  // Elements that share a formula stay together, so that the processor can predict which is next.
+  order.sort_by(at => (Int(elements[at].placement), Int(elements[at].part.kind)))
+  order
 }
 
 // Returns the pair whose judged figure is lowest, if that's below `limit`. A tie goes to the
-// pair that's tried first.
+// pair whose first element is listed first, and then whose second is.
 fn best_pair(samples: [Sample], ohms: Quantity, elements: [Element], limit: F64) -> Pair? {
   require not samples.is_empty(), not limit.is_nan()
 
   claim is_best(result, samples, ohms, elements, limit)
 
+  order = search_order(elements)
+  mixed = order.map(at => elements[at])
+  prove every element in mixed { is_listed(element, elements) }
+  prove every element in elements { is_listed(element, mixed) }
+
   // The few trials that were the worst for earlier pairs rule out nearly every later pair, which
   // then needn't be tried across the whole band.
-  var best: Pair? = none, to_beat = limit, hardest = List<Trial>()
-  for row, first in elements {
-    for column, second in elements {
+  var best: Pair? = none, best_rank = 0, to_beat = limit, hardest = List<Trial>()
+  for row, first in mixed {
+    for column, second in mixed {
       invariant if best is some(pair) {
         is_listed(pair.first, elements)
           and is_listed(pair.second, elements)
           and to_beat == judged_mismatch(pair, samples, ohms)
           and to_beat < limit
       } else {
-        to_beat == limit
+        to_beat == limit and best_rank == 0
       }
 
-      invariant every a in elements[..row] {
-        every b in elements {
+      invariant every a in mixed[..row] {
+        every b in mixed {
           judged_mismatch(Pair { first: a, second: b }, samples, ohms) >= to_beat
         }
       }
 
-      invariant every b in elements[..column] {
+      invariant every b in mixed[..column] {
         judged_mismatch(Pair { first, second: b }, samples, ohms) >= to_beat
       }
 
-      if hardest.any(trial => trial.mismatch(first, second, samples, ohms) >= to_beat) { continue }
+      if hardest.any(trial => trial.mismatch(first, second, samples, ohms) > to_beat) { continue }
+
+      // A pair that can at best tie is only worth trying if it's listed before the best so far.
+      rank = order[row] * elements.size + order[column]
+      is_earlier = rank < best_rank
+      can_only_tie = hardest.any(trial => trial.mismatch(first, second, samples, ohms) == to_beat)
+      if can_only_tie and not is_earlier { continue }
 
       pair = Pair { first, second }
       worst = worst_trial(pair, samples, ohms)
       hardest.push_unique(worst)
       score = mismatch(pair.at(worst.corner), samples[worst.at], ohms)
-      if score < to_beat {
+      if score < to_beat or (score == to_beat and is_earlier) {
         best = pair
+        best_rank = rank
         to_beat = score
       }
     }

@@ -227,18 +227,3 @@ test "the search finds the same pair as trying each in turn, ties included" (
   offered = if recommend(samples, 50.0, parts) is :fit(pair) { pair } else { none }
   expect offered == first_best_pair(samples, parts, worst_mismatch(none, samples, 50.0) - 0.001)
 }
-
-// Most of these do nothing, so many pairs tie.
-test "scouting finds the same pair as the plain search, ties included" (
-  antenna: SomeLoad,
-  stocked: [SomePart; 3],
-  seed: u8,
-) {
-  var parts = stock.parse("1e20mF ±5%, 1e20mF ±1%, 1e19mF, 1e20mH ±5%, 1e19mH ±5%")
-    + stocked.map(part => part.within(2))
-  var rng = random.new(seed)
-  rng.shuffle(edit parts)
-  (samples, limit) = ([antenna.load().sample(50.0)], each(0.3, 1.0))
-  expect scouted_best_pair(samples, 50.0, placed(parts), limit)
-    == best_pair(samples, 50.0, placed(parts), limit)
-}
