@@ -38,6 +38,7 @@ None.
 - If pairs tie, series comes before parallel, and then the value that's listed first. The part at the antenna is compared first. Rounding can decide between pairs that only tie on paper.
 - The arcs are drawn at the measurement nearest the middle of those in the band.
 - A grid label is rounded to two places, or to as many more as it takes to keep four digits.
+- The first `-` in `--band` or `--span` ends its low edge, so that edge can't be written with a negative exponent.
 - `--span` is written as `--band` is, and leaves out each measurement that's outside both the span and the band. Those on an edge stay. A span may reach past the sweep, or hold no measurements, with no warning. A bad line is refused even outside it.
 - A span that cuts into the band, or misses it, gets no refusal or warning. The band's measurements always stay, and aren't counted as left out.
 - If anything was left out, a `Span:` line follows `Band:` with the span and the count, and the panel gives both. A repeated frequency counts each time. Measurements at 0 Hz don't count, and keep their own warning.
