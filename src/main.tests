@@ -6,7 +6,7 @@ import server/scenarios { CommandResult, read_file, run_command, write_file }
 import ./chart_model
 import ./numeral
 import ./run_model { Job, SomeJob, SomeRewriting }
-import ./svg_reader
+import ./runs/inputs { Inputs, example_antenna_stock, matching_stock, warning_free_sweep }
 
 // This antenna is 25 ohms at 100 MHz, with some reactance on either side.
 const whip =
@@ -39,8 +39,7 @@ test "the report gives the pair, and the worst reflection before and after" with
 
 test "the report says when no pair helps, and warns of a band past the sweep" with scenarios {
   with_tool(() => {
-    write_file("dummy", "# MHz RI\n100 0 0")
-    result = run_command("dummy -s drawer -b {each("99-100MHz", "100-101MHz")}")
+    result = Inputs("100 0 0", drawer).run("-b {each("99-100MHz", "100-101MHz")}")
     expect result.exit_code == 0
     expect result.stderr.lines()[1..] == [
       "Bare:    worst reflection 0.000 at 100 MHz (SWR 1.00, return loss ∞ dB)",
@@ -53,8 +52,7 @@ test "the report says when no pair helps, and warns of a band past the sweep" wi
 
 test "the report warns of a reflection above 1" with scenarios {
   with_tool(() => {
-    write_file("open", "# MHz MA\n100 1.02 5\n101 1 3")
-    result = run_command("open -s drawer -b 100-101MHz")
+    result = Inputs { sweep: "# MHz MA\n100 1.02 5\n101 1 3", stock: drawer }.run("-b 100-101MHz")
     expect result.exit_code == 0
     expect result.stderr.lines()[1..] == [
       "Bare:    worst reflection 1.020 at 100 MHz (SWR ∞, return loss -0.2 dB)",
@@ -65,77 +63,71 @@ test "the report warns of a reflection above 1" with scenarios {
   })
 }
 
-// Runs the command on these measurements, with a small stock for 868 MHz, and saves chart.svg.
-fn run_on(measurements: Str, band: Str) -> CommandResult {
-  write_file("a.s1p", "# MHz S RI R 50\n{measurements}")
-  write_file("stock.txt", "5.6nH, 10nH, 3.3pF, 5.6pF\n")
-  run_command("a.s1p --stock stock.txt --band {band} --out chart.svg")
-}
-
-// Checks that the run succeeded with this report, and that the chart's panel has its warnings.
-fn expect_report(result: CommandResult, report: Str) {
-  expect result == CommandResult { stderr: "{report}\n" }
-  picture = svg_reader.read(read_file("chart.svg") else panic("the chart was saved"))
-  expect picture.panel_texts("warning").join(" ")
-    == report.lines().filter_map(line => line.strip_prefix("Warning: ")).join(" ")
-}
-
 test "a pair that was judged on one frequency of a wide band comes with a warning" with scenarios {
   with_tool(() => {
-    expect_report(run_on("800 0.5 -0.5\n865 0.3 -0.4\n950 -0.2 -0.5\n", "801-949MHz"), """
-      Band:    801 MHz - 949 MHz, 1 measurement
-      Bare:    worst reflection 0.500 at 865 MHz (SWR 3.00, return loss 6.0 dB)
-      Matched: worst reflection 0.049 at 865 MHz (SWR 1.10, return loss 26.3 dB)
-      From the antenna, fit 10 nH in parallel, then 3.3 pF in series.
-      Warning: Only 1 frequency was measured in the band, so sweep it more finely.
-      """)
+    Inputs("800 0.5 -0.5\n865 0.3 -0.4\n950 -0.2 -0.5\n", matching_stock).expect_report(
+      "--band 801-949MHz",
+      """
+        Band:    801 MHz - 949 MHz, 1 measurement
+        Bare:    worst reflection 0.500 at 865 MHz (SWR 3.00, return loss 6.0 dB)
+        Matched: worst reflection 0.049 at 865 MHz (SWR 1.10, return loss 26.3 dB)
+        From the antenna, fit 10 nH in parallel, then 3.3 pF in series.
+        Warning: Only 1 frequency was measured in the band, so sweep it more finely.
+        """,
+    )
   })
 }
 
 test "a thinly measured band is warned of when no pair is offered" with scenarios {
   with_tool(() => {
     measurements = "850 0.01 0.01\n860 0.01 0\n860 0.012 0\n870 0 0.01\n880 -0.02 0\n890 -0.05 0\n"
-    expect_report(run_on(measurements, "850-880MHz"), """
-      Band:    850 MHz - 880 MHz, 5 measurements
-      Bare:    worst reflection 0.020 at 880 MHz (SWR 1.04, return loss 34.0 dB)
-      No pair in stock lowers the worst reflection by more than 0.001.
-      Warning: Only 4 frequencies were measured in the band, so sweep it more finely.
-      """)
+    Inputs(measurements, matching_stock).expect_report(
+      "--band 850-880MHz",
+      """
+        Band:    850 MHz - 880 MHz, 5 measurements
+        Bare:    worst reflection 0.020 at 880 MHz (SWR 1.04, return loss 34.0 dB)
+        No pair in stock lowers the worst reflection by more than 0.001.
+        Warning: Only 4 frequencies were measured in the band, so sweep it more finely.
+        """,
+    )
   })
 }
 
-const five_steps =
-  "850 0.34 -0.42\n860 0.30 -0.40\n870 0.26 -0.39\n880 0.22 -0.38\n890 0.18 -0.38\n"
-
 test "a sweep that starts at 0 Hz is matched, with a warning" with scenarios {
   with_tool(() => {
-    expect_report(run_on("0 1 0\n{five_steps}", "850-890MHz"), """
-      Band:    850 MHz - 890 MHz, 5 measurements
-      Bare:    worst reflection 0.540 at 850 MHz (SWR 3.35, return loss 5.3 dB)
-      Matched: worst reflection 0.124 at 890 MHz (SWR 1.28, return loss 18.1 dB)
-      From the antenna, fit 10 nH in parallel, then 3.3 pF in series.
-      Warning: Skipped 1 measurement at 0 Hz.
-      """)
+    Inputs("0 1 0\n{warning_free_sweep}", matching_stock).expect_report(
+      "--band 850-890MHz",
+      """
+        Band:    850 MHz - 890 MHz, 5 measurements
+        Bare:    worst reflection 0.540 at 850 MHz (SWR 3.35, return loss 5.3 dB)
+        Matched: worst reflection 0.124 at 890 MHz (SWR 1.28, return loss 18.1 dB)
+        From the antenna, fit 10 nH in parallel, then 3.3 pF in series.
+        Warning: Skipped 1 measurement at 0 Hz.
+        """,
+    )
   })
 }
 
 test "measurements at 0 Hz get one warning, and count in no other" with scenarios {
   with_tool(() => {
-    measurements = "0.000E+09 1.5 0\n" + five_steps.replace("870 ", "-0.0 1e30 0\n870 ")
-    expect_report(run_on(measurements, "860-860MHz"), """
-      Band:    860 MHz - 860 MHz, 1 measurement
-      Bare:    worst reflection 0.500 at 860 MHz (SWR 3.00, return loss 6.0 dB)
-      Matched: worst reflection 0.044 at 860 MHz (SWR 1.09, return loss 27.1 dB)
-      From the antenna, fit 10 nH in parallel, then 3.3 pF in series.
-      Warning: Skipped 2 measurements at 0 Hz.
-      """)
+    measurements = "0.000E+09 1.5 0\n" + warning_free_sweep.replace("870 ", "-0.0 1e30 0\n870 ")
+    Inputs(measurements, matching_stock).expect_report(
+      "--band 860-860MHz",
+      """
+        Band:    860 MHz - 860 MHz, 1 measurement
+        Bare:    worst reflection 0.500 at 860 MHz (SWR 3.00, return loss 6.0 dB)
+        Matched: worst reflection 0.044 at 860 MHz (SWR 1.09, return loss 27.1 dB)
+        From the antenna, fit 10 nH in parallel, then 3.3 pF in series.
+        Warning: Skipped 2 measurements at 0 Hz.
+        """,
+    )
   })
 }
 
 test "all four warnings come in order" with scenarios {
   with_tool(() => {
-    expect_report(
-      run_on("0 1.2 0\n850 0.34 -0.42\n860 0.30 -0.40\n950 1.01 0.1\n", "840-865MHz"),
+    Inputs("0 1.2 0\n850 0.34 -0.42\n860 0.30 -0.40\n950 1.01 0.1\n", matching_stock).expect_report(
+      "--band 840-865MHz",
       """
         Band:    840 MHz - 865 MHz, 2 measurements
         Bare:    worst reflection 0.540 at 850 MHz (SWR 3.35, return loss 5.3 dB)
@@ -152,75 +144,81 @@ test "all four warnings come in order" with scenarios {
 
 test "a measurement at 0 Hz doesn't save a run that has to fail" with scenarios {
   with_tool(() => {
-    expect run_on("0 1 0\n", "850-890MHz") == refusal(1, "a.s1p: there are no measurements")
-    expect run_on("0 1 0\n1e-999 1 0\n{five_steps}", "850-890MHz")
+    expect Inputs("0 1 0\n", matching_stock).run("--band 850-890MHz")
+      == refusal(1, "a.s1p: there are no measurements")
+    expect Inputs("0 1 0\n1e-999 1 0\n{warning_free_sweep}", matching_stock)
+        .run("--band 850-890MHz")
       == refusal(1, "a.s1p:3: the frequency has to be a number from 1e-18 to 1e18 Hz")
-    expect run_on("0 1 0\n0 1 oops\n{five_steps}", "850-890MHz")
+    expect Inputs("0 1 0\n0 1 oops\n{warning_free_sweep}", matching_stock).run("--band 850-890MHz")
       == refusal(1, "a.s1p:3: a measurement isn't a number")
-    expect run_on("0 1 0\n{five_steps}", "1-2MHz") == refusal(
+    expect Inputs("0 1 0\n{warning_free_sweep}", matching_stock).run("--band 1-2MHz") == refusal(
       1,
       "nothing was measured in the band 1 MHz - 2 MHz; the sweep spans 850 MHz - 890 MHz",
     )
-    expect run_on("0 1 0\n{five_steps}", "0-890MHz").exit_code == 2
+    expect Inputs("0 1 0\n{warning_free_sweep}", matching_stock).run("--band 0-890MHz").exit_code
+      == 2
   })
 }
 
-// Runs the command on these measurements and this stock, and saves chart.svg.
-fn run_with_stock(measurements: Str, stock_list: Str, options: Str) -> CommandResult {
-  write_file("a.s1p", "# MHz S RI R 50\n{measurements}")
-  write_file("stock.txt", stock_list)
-  run_command("a.s1p --stock stock.txt {options} --out chart.svg")
-}
-
-const short_915 = "902 0.55 -0.62\n908 0.54 -0.62\n915 0.53 -0.63\n922 0.52 -0.63\n928 0.51 -0.64\n"
+const short_antenna_at_915 =
+  "902 0.55 -0.62\n908 0.54 -0.62\n915 0.53 -0.63\n922 0.52 -0.63\n928 0.51 -0.64\n"
 
 test "an entry that's used twice varies independently" with scenarios {
   with_tool(() => {
-    expect_report(run_with_stock(short_915, "15nH ±10%\n", "--band 908-928MHz"), """
-      Band:    908 MHz - 928 MHz, 4 measurements
-      Bare:    worst reflection 0.823 at 915 MHz (SWR 10.32, return loss 1.7 dB)
-      Matched: worst reflection 0.252 at 928 MHz (SWR 1.68, return loss 12.0 dB)
-      Limits:  worst reflection 0.354 at 928 MHz (SWR 2.09, return loss 9.0 dB), part 1 high, part 2 low
-      From the antenna, fit 15 nH ±10% in series, then 15 nH ±10% in parallel.
-      Warning: Only 4 frequencies were measured in the band, so sweep it more finely.
-      """)
+    Inputs(short_antenna_at_915, "15nH ±10%\n").expect_report(
+      "--band 908-928MHz",
+      """
+        Band:    908 MHz - 928 MHz, 4 measurements
+        Bare:    worst reflection 0.823 at 915 MHz (SWR 10.32, return loss 1.7 dB)
+        Matched: worst reflection 0.252 at 928 MHz (SWR 1.68, return loss 12.0 dB)
+        Limits:  worst reflection 0.354 at 928 MHz (SWR 2.09, return loss 9.0 dB), part 1 high, part 2 low
+        From the antenna, fit 15 nH ±10% in series, then 15 nH ±10% in parallel.
+        Warning: Only 4 frequencies were measured in the band, so sweep it more finely.
+        """,
+    )
   })
 }
 
 test "--tolerance applies to the whole stock" with scenarios {
   with_tool(() => {
     stock_list = "15nH, 18nH, 22nH, 2.2pF, 4.7pF\n"
-    expect_report(run_with_stock(short_915, stock_list, "--band 902-928MHz --tolerance 10%"), """
-      Band:    902 MHz - 928 MHz, 5 measurements
-      Bare:    worst reflection 0.829 at 902 MHz (SWR 10.68, return loss 1.6 dB)
-      Matched: worst reflection 0.274 at 928 MHz (SWR 1.75, return loss 11.2 dB)
-      Limits:  worst reflection 0.333 at 928 MHz (SWR 2.00, return loss 9.6 dB), part 1 high, part 2 low
-      From the antenna, fit 15 nH ±10% in series, then 22 nH ±10% in parallel.
-      """)
+    Inputs(short_antenna_at_915, stock_list).expect_report(
+      "--band 902-928MHz --tolerance 10%",
+      """
+        Band:    902 MHz - 928 MHz, 5 measurements
+        Bare:    worst reflection 0.829 at 902 MHz (SWR 10.68, return loss 1.6 dB)
+        Matched: worst reflection 0.274 at 928 MHz (SWR 1.75, return loss 11.2 dB)
+        Limits:  worst reflection 0.333 at 928 MHz (SWR 2.00, return loss 9.6 dB), part 1 high, part 2 low
+        From the antenna, fit 15 nH ±10% in series, then 22 nH ±10% in parallel.
+        """,
+    )
   })
 }
 
-const chip_2440 =
+const chip_antenna_at_2440 =
   "2400 -0.52 0.31\n2420 -0.49 0.34\n2440 -0.46 0.37\n2460 -0.42 0.39\n2480 -0.38 0.41\n"
 
 test "an entry's own tolerance outranks --tolerance, and picks its reel" with scenarios {
   with_tool(() => {
     stock_list = "2.2nH, 2.2 nH +/- 0.1 nH\n1.8pF ±0.25pF, 1.8pF±100fF\n1nH ±2.0%, 1.5pF\n"
-    expect_report(run_with_stock(chip_2440, stock_list, "--band 2400-2480MHz --tolerance 20%"), """
-      Band:    2.4 GHz - 2.48 GHz, 5 measurements
-      Bare:    worst reflection 0.605 at 2.4 GHz (SWR 4.07, return loss 4.4 dB)
-      Matched: worst reflection 0.224 at 2.48 GHz (SWR 1.58, return loss 13.0 dB)
-      Limits:  worst reflection 0.277 at 2.48 GHz (SWR 1.77, return loss 11.1 dB), part 1 high, part 2 high
-      From the antenna, fit 1.8 pF ±0.1 pF in series, then 2.2 nH ±0.1 nH in parallel.
-      """)
+    Inputs(chip_antenna_at_2440, stock_list).expect_report(
+      "--band 2400-2480MHz --tolerance 20%",
+      """
+        Band:    2.4 GHz - 2.48 GHz, 5 measurements
+        Bare:    worst reflection 0.605 at 2.4 GHz (SWR 4.07, return loss 4.4 dB)
+        Matched: worst reflection 0.224 at 2.48 GHz (SWR 1.58, return loss 13.0 dB)
+        Limits:  worst reflection 0.277 at 2.48 GHz (SWR 1.77, return loss 11.1 dB), part 1 high, part 2 high
+        From the antenna, fit 1.8 pF ±0.1 pF in series, then 2.2 nH ±0.1 nH in parallel.
+        """,
+    )
   })
 }
 
 test "a tolerance of zero makes a part exact" with scenarios {
   with_tool(() => {
     stock_list = "2.2nH ±0%, 1.8pF, 1nH, 1.5pF\n"
-    expect_report(
-      run_with_stock(chip_2440, stock_list, "--band 2400-2480MHz --tolerance 2.50%"),
+    Inputs(chip_antenna_at_2440, stock_list).expect_report(
+      "--band 2400-2480MHz --tolerance 2.50%",
       """
         Band:    2.4 GHz - 2.48 GHz, 5 measurements
         Bare:    worst reflection 0.605 at 2.4 GHz (SWR 4.07, return loss 4.4 dB)
@@ -235,12 +233,15 @@ test "a tolerance of zero makes a part exact" with scenarios {
 test "a pair of exact parts has no line for its limits" with scenarios {
   with_tool(() => {
     stock_list = "10nH ±0%, 3.3pF ±0pF, 12nH, 0.5pF\n"
-    expect_report(run_with_stock(five_steps, stock_list, "--band 850-890MHz --tolerance 20%"), """
-      Band:    850 MHz - 890 MHz, 5 measurements
-      Bare:    worst reflection 0.540 at 850 MHz (SWR 3.35, return loss 5.3 dB)
-      Matched: worst reflection 0.124 at 890 MHz (SWR 1.28, return loss 18.1 dB)
-      From the antenna, fit 10 nH in parallel, then 3.3 pF in series.
-      """)
+    Inputs(warning_free_sweep, stock_list).expect_report(
+      "--band 850-890MHz --tolerance 20%",
+      """
+        Band:    850 MHz - 890 MHz, 5 measurements
+        Bare:    worst reflection 0.540 at 850 MHz (SWR 3.35, return loss 5.3 dB)
+        Matched: worst reflection 0.124 at 890 MHz (SWR 1.28, return loss 18.1 dB)
+        From the antenna, fit 10 nH in parallel, then 3.3 pF in series.
+        """,
+    )
   })
 }
 
@@ -257,11 +258,9 @@ test "--tolerance only takes a percentage from 0 to below 100" with scenarios {
 // This is below 100, though as a float it wouldn't be.
 test "an entry is refused if --tolerance takes it out of range" with scenarios {
   with_tool(() => {
-    expect run_with_stock(
-      five_steps,
-      "1e20mH\n1pF",
-      "-b 850-890MHz --tolerance 99.999999999999999999%",
-    ) == refusal(1, "stock.txt:2: '1pF' has a tolerance that takes it outside 1e-18 to 1e18 H or F")
+    expect Inputs(warning_free_sweep, "1e20mH\n1pF")
+        .run("-b 850-890MHz --tolerance 99.999999999999999999%")
+      == refusal(1, "stock.txt:2: '1pF' has a tolerance that takes it outside 1e-18 to 1e18 H or F")
   })
 }
 
@@ -269,25 +268,26 @@ test "the report says when only exact parts would help" with scenarios {
   with_tool(() => {
     measurements =
       "863 0.05 -0.06\n865 0.05 -0.05\n867 0.04 -0.05\n869 0.04 -0.04\n870 0.03 -0.04\n"
-    expect_report(run_with_stock(measurements, "10nH ±10%, 3.9pF ±10%\n", "--band 863-870MHz"), """
-      Band:    863 MHz - 870 MHz, 5 measurements
-      Bare:    worst reflection 0.078 at 863 MHz (SWR 1.17, return loss 22.1 dB)
-      No pair in stock is sure to help, though one would with exact parts.
-      """)
+    Inputs(measurements, "10nH ±10%, 3.9pF ±10%\n").expect_report(
+      "--band 863-870MHz",
+      """
+        Band:    863 MHz - 870 MHz, 5 measurements
+        Bare:    worst reflection 0.078 at 863 MHz (SWR 1.17, return loss 22.1 dB)
+        No pair in stock is sure to help, though one would with exact parts.
+        """,
+    )
   })
 }
 
 test "a bad tolerance is refused with its line's number" with scenarios {
   with_tool(() => {
-    expect run_with_stock(five_steps, "10nH ±5%\n0.5pF ±500fF\n", "--band 850-890MHz") == refusal(
-      1,
-      "stock.txt:2: '0.5pF ±500fF' has a tolerance that takes it outside 1e-18 to 1e18 H or F",
-    )
-    expect run_with_stock(
-      five_steps,
-      "10nH ±5%\n3.3pF ±0.25pF\n4.7nH ±0.1pF\n",
-      "--band 850-890MHz",
-    )
+    expect Inputs(warning_free_sweep, "10nH ±5%\n0.5pF ±500fF\n").run("--band 850-890MHz")
+      == refusal(
+        1,
+        "stock.txt:2: '0.5pF ±500fF' has a tolerance that takes it outside 1e-18 to 1e18 H or F",
+      )
+    expect Inputs(warning_free_sweep, "10nH ±5%\n3.3pF ±0.25pF\n4.7nH ±0.1pF\n")
+        .run("--band 850-890MHz")
       == refusal(
         1,
         "stock.txt:3: '4.7nH ±0.1pF' needs a tolerance of 0 or more, as a percentage or in the part's own unit",
@@ -309,88 +309,105 @@ const wide_sweep = """
   3000 -0.62 0.81
   """
 
-fn run_wide(options: Str, measurements: Str = wide_sweep) -> CommandResult {
-  run_with_stock(measurements, "2.7nH, 5.6nH, 8.2nH, 3.3pF, 5.6pF, 15pF\n", options)
-}
+const wide_stock = "2.7nH, 5.6nH, 8.2nH, 3.3pF, 5.6pF, 15pF\n"
+const wide = Inputs(wide_sweep, wide_stock)
 
 test "--span leaves out the far ends, and the warning of their reflections" with scenarios {
   with_tool(() => {
-    expect_report(run_wide("--band 860-876MHz --span 800MHz-1GHz"), """
-      Band:    860 MHz - 876 MHz, 5 measurements
-      Span:    800 MHz - 1 GHz, 4 measurements left out
-      Bare:    worst reflection 0.530 at 860 MHz (SWR 3.26, return loss 5.5 dB)
-      Matched: worst reflection 0.179 at 860 MHz (SWR 1.44, return loss 15.0 dB)
-      From the antenna, fit 15 pF in series, then 8.2 nH in parallel.
-      """)
+    wide.expect_report(
+      "--band 860-876MHz --span 800MHz-1GHz",
+      """
+        Band:    860 MHz - 876 MHz, 5 measurements
+        Span:    800 MHz - 1 GHz, 4 measurements left out
+        Bare:    worst reflection 0.530 at 860 MHz (SWR 3.26, return loss 5.5 dB)
+        Matched: worst reflection 0.179 at 860 MHz (SWR 1.44, return loss 15.0 dB)
+        From the antenna, fit 15 pF in series, then 8.2 nH in parallel.
+        """,
+    )
   })
 }
 
 test "a span that reaches past the sweep changes nothing" with scenarios {
   with_tool(() => {
-    expect_report(run_wide("--band 860-876MHz"), """
-      Band:    860 MHz - 876 MHz, 5 measurements
-      Bare:    worst reflection 0.530 at 860 MHz (SWR 3.26, return loss 5.5 dB)
-      Matched: worst reflection 0.179 at 860 MHz (SWR 1.44, return loss 15.0 dB)
-      From the antenna, fit 15 pF in series, then 8.2 nH in parallel.
-      Warning: The reflection is above 1 in 2 measurements, so check the calibration.
-      """)
+    wide.expect_report(
+      "--band 860-876MHz",
+      """
+        Band:    860 MHz - 876 MHz, 5 measurements
+        Bare:    worst reflection 0.530 at 860 MHz (SWR 3.26, return loss 5.5 dB)
+        Matched: worst reflection 0.179 at 860 MHz (SWR 1.44, return loss 15.0 dB)
+        From the antenna, fit 15 pF in series, then 8.2 nH in parallel.
+        Warning: The reflection is above 1 in 2 measurements, so check the calibration.
+        """,
+    )
 
     chart_without = read_file("chart.svg")
-    expect_report(run_wide("--band 860-876MHz --span 1MHz-6GHz"), """
-      Band:    860 MHz - 876 MHz, 5 measurements
-      Bare:    worst reflection 0.530 at 860 MHz (SWR 3.26, return loss 5.5 dB)
-      Matched: worst reflection 0.179 at 860 MHz (SWR 1.44, return loss 15.0 dB)
-      From the antenna, fit 15 pF in series, then 8.2 nH in parallel.
-      Warning: The reflection is above 1 in 2 measurements, so check the calibration.
-      """)
+    wide.expect_report(
+      "--band 860-876MHz --span 1MHz-6GHz",
+      """
+        Band:    860 MHz - 876 MHz, 5 measurements
+        Bare:    worst reflection 0.530 at 860 MHz (SWR 3.26, return loss 5.5 dB)
+        Matched: worst reflection 0.179 at 860 MHz (SWR 1.44, return loss 15.0 dB)
+        From the antenna, fit 15 pF in series, then 8.2 nH in parallel.
+        Warning: The reflection is above 1 in 2 measurements, so check the calibration.
+        """,
+    )
     expect read_file("chart.svg") == chart_without
   })
 }
 
 test "--span works with tolerances, and a reflection above 1 on its edge stays" with scenarios {
   with_tool(() => {
-    expect_report(run_wide("--band 860-876MHz --span 0.4-3GHz --tolerance 5%"), """
-      Band:    860 MHz - 876 MHz, 5 measurements
-      Span:    400 MHz - 3 GHz, 1 measurement left out
-      Bare:    worst reflection 0.530 at 860 MHz (SWR 3.26, return loss 5.5 dB)
-      Matched: worst reflection 0.179 at 860 MHz (SWR 1.44, return loss 15.0 dB)
-      Limits:  worst reflection 0.202 at 860 MHz (SWR 1.51, return loss 13.9 dB), part 1 low, part 2 high
-      From the antenna, fit 15 pF ±5% in series, then 8.2 nH ±5% in parallel.
-      Warning: The reflection is above 1 in 1 measurement, so check the calibration.
-      """)
+    wide.expect_report(
+      "--band 860-876MHz --span 0.4-3GHz --tolerance 5%",
+      """
+        Band:    860 MHz - 876 MHz, 5 measurements
+        Span:    400 MHz - 3 GHz, 1 measurement left out
+        Bare:    worst reflection 0.530 at 860 MHz (SWR 3.26, return loss 5.5 dB)
+        Matched: worst reflection 0.179 at 860 MHz (SWR 1.44, return loss 15.0 dB)
+        Limits:  worst reflection 0.202 at 860 MHz (SWR 1.51, return loss 13.9 dB), part 1 low, part 2 high
+        From the antenna, fit 15 pF ±5% in series, then 8.2 nH ±5% in parallel.
+        Warning: The reflection is above 1 in 1 measurement, so check the calibration.
+        """,
+    )
   })
 }
 
 test "a band that's the same as the span doesn't reach past the sweep" with scenarios {
   with_tool(() => {
-    expect_report(run_wide("--band 862-874MHz --span 862-874MHz"), """
-      Band:    862 MHz - 874 MHz, 3 measurements
-      Span:    862 MHz - 874 MHz, 8 measurements left out
-      Bare:    worst reflection 0.511 at 864 MHz (SWR 3.09, return loss 5.8 dB)
-      Matched: worst reflection 0.134 at 864 MHz (SWR 1.31, return loss 17.5 dB)
-      From the antenna, fit 15 pF in series, then 8.2 nH in parallel.
-      Warning: Only 3 frequencies were measured in the band, so sweep it more finely.
-      """)
+    wide.expect_report(
+      "--band 862-874MHz --span 862-874MHz",
+      """
+        Band:    862 MHz - 874 MHz, 3 measurements
+        Span:    862 MHz - 874 MHz, 8 measurements left out
+        Bare:    worst reflection 0.511 at 864 MHz (SWR 3.09, return loss 5.8 dB)
+        Matched: worst reflection 0.134 at 864 MHz (SWR 1.31, return loss 17.5 dB)
+        From the antenna, fit 15 pF in series, then 8.2 nH in parallel.
+        Warning: Only 3 frequencies were measured in the band, so sweep it more finely.
+        """,
+    )
   })
 }
 
 test "a measurement just outside the span is left out" with scenarios {
   with_tool(() => {
-    expect_report(run_wide("--band 860-868MHz --span 800.001-999.999MHz"), """
-      Band:    860 MHz - 868 MHz, 3 measurements
-      Span:    800.001 MHz - 999.999 MHz, 6 measurements left out
-      Bare:    worst reflection 0.530 at 860 MHz (SWR 3.26, return loss 5.5 dB)
-      Matched: worst reflection 0.179 at 860 MHz (SWR 1.44, return loss 15.0 dB)
-      From the antenna, fit 15 pF in series, then 8.2 nH in parallel.
-      Warning: Only 3 frequencies were measured in the band, so sweep it more finely.
-      """)
+    wide.expect_report(
+      "--band 860-868MHz --span 800.001-999.999MHz",
+      """
+        Band:    860 MHz - 868 MHz, 3 measurements
+        Span:    800.001 MHz - 999.999 MHz, 6 measurements left out
+        Bare:    worst reflection 0.530 at 860 MHz (SWR 3.26, return loss 5.5 dB)
+        Matched: worst reflection 0.179 at 860 MHz (SWR 1.44, return loss 15.0 dB)
+        From the antenna, fit 15 pF in series, then 8.2 nH in parallel.
+        Warning: Only 3 frequencies were measured in the band, so sweep it more finely.
+        """,
+    )
   })
 }
 
 test "a span that cuts into the band does what one that ends with the band does" with scenarios {
   with_tool(() => {
-    whole = run_wide("--band 860-876MHz --span 860-876MHz")
-    expect run_wide("--band 860-876MHz --span 868-872MHz") == CommandResult {
+    whole = wide.run("--band 860-876MHz --span 860-876MHz -o chart.svg")
+    expect wide.run("--band 860-876MHz --span 868-872MHz -o chart.svg") == CommandResult {
       stderr: whole.stderr.replace(
         "Span:    860 MHz - 876 MHz, 6 ",
         "Span:    868 MHz - 872 MHz, 6 ",
@@ -402,7 +419,7 @@ test "a span that cuts into the band does what one that ends with the band does"
 test "a span that can't be read or runs backward is a wrong option" with scenarios {
   with_tool(() => {
     span = each("1000-800MHz", "800-1000", "868MHz", "0-1GHz", "wide", "")
-    result = run_wide("--band 860-876MHz --span={span}")
+    result = wide.run("--band 860-876MHz --span={span} -o chart.svg")
     expect result.exit_code == 2 and result.stdout == "" and read_file("chart.svg") is none
     expect result.stderr.contains("--span")
     expect result.stderr.contains("must be a low and a high frequency")
@@ -411,18 +428,15 @@ test "a span that can't be read or runs backward is a wrong option" with scenari
 
 test "a span doesn't save a run that has to fail" with scenarios {
   with_tool(() => {
-    expect run_wide(
-      "--band 860-876MHz --span 800MHz-1GHz",
-      wide_sweep.replace("0.30 -0.20", "0.30"),
-    ) == refusal(1, "a.s1p:11: expected a frequency and two numbers, as in a one-port file")
-    expect run_wide("--band 900-910MHz --span 800MHz-1GHz") == refusal(
+    expect Inputs(wide_sweep.replace("0.30 -0.20", "0.30"), wide_stock)
+        .run("--band 860-876MHz --span 800MHz-1GHz")
+      == refusal(1, "a.s1p:11: expected a frequency and two numbers, as in a one-port file")
+    expect wide.run("--band 900-910MHz --span 800MHz-1GHz") == refusal(
       1,
       "nothing was measured in the band 900 MHz - 910 MHz; the sweep spans 50 MHz - 3 GHz",
     )
   })
 }
-
-const short_stock = "2.2nH, 2.7nH, 6.8nH, 8.2nH, 3.9pF, 5.6pF, 10pF\n"
 
 test "a band that's mostly unmeasured is warned of" with scenarios {
   measurements = """
@@ -435,17 +449,20 @@ test "a band that's mostly unmeasured is warned of" with scenarios {
     """
 
   with_tool(() => {
-    expect_report(run_with_stock(measurements, short_stock, "--band 850-915MHz"), """
-      Band:    850 MHz - 915 MHz, 5 measurements
-      Bare:    worst reflection 0.597 at 850 MHz (SWR 3.96, return loss 4.5 dB)
-      Matched: worst reflection 0.085 at 858 MHz (SWR 1.19, return loss 21.4 dB)
-      From the antenna, fit 6.8 nH in series, then 5.6 pF in parallel.
-      Warning: Nothing was measured between 858 MHz and 915 MHz, so sweep the band more finely.
-      """)
+    Inputs(measurements, example_antenna_stock).expect_report(
+      "--band 850-915MHz",
+      """
+        Band:    850 MHz - 915 MHz, 5 measurements
+        Bare:    worst reflection 0.597 at 850 MHz (SWR 3.96, return loss 4.5 dB)
+        Matched: worst reflection 0.085 at 858 MHz (SWR 1.19, return loss 21.4 dB)
+        From the antenna, fit 6.8 nH in series, then 5.6 pF in parallel.
+        Warning: Nothing was measured between 858 MHz and 915 MHz, so sweep the band more finely.
+        """,
+    )
   })
 }
 
-const six_steps = """
+const gap_of_a_third = """
   850 -0.49953 -0.32650
   860 -0.50890 -0.24887
   870 -0.50916 -0.16949
@@ -456,13 +473,16 @@ const six_steps = """
 
 test "a gap of exactly a third of the band isn't warned of" with scenarios {
   with_tool(() => {
-    expect_report(run_with_stock("0 1 0\n{six_steps}", short_stock, "--band 850-910MHz"), """
-      Band:    850 MHz - 910 MHz, 6 measurements
-      Bare:    worst reflection 0.597 at 850 MHz (SWR 3.96, return loss 4.5 dB)
-      Matched: worst reflection 0.319 at 910 MHz (SWR 1.94, return loss 9.9 dB)
-      From the antenna, fit 10 pF in series, then 8.2 nH in parallel.
-      Warning: Skipped 1 measurement at 0 Hz.
-      """)
+    Inputs("0 1 0\n{gap_of_a_third}", example_antenna_stock).expect_report(
+      "--band 850-910MHz",
+      """
+        Band:    850 MHz - 910 MHz, 6 measurements
+        Bare:    worst reflection 0.597 at 850 MHz (SWR 3.96, return loss 4.5 dB)
+        Matched: worst reflection 0.319 at 910 MHz (SWR 1.94, return loss 9.9 dB)
+        From the antenna, fit 10 pF in series, then 8.2 nH in parallel.
+        Warning: Skipped 1 measurement at 0 Hz.
+        """,
+    )
   })
 }
 
@@ -477,15 +497,18 @@ test "the lower of two equal gaps is named, in its place among the warnings" wit
     """
 
   with_tool(() => {
-    expect_report(run_with_stock(measurements, short_stock, "--band 840-910MHz"), """
-      Band:    840 MHz - 910 MHz, 5 measurements
-      Bare:    worst reflection 0.597 at 850 MHz (SWR 3.96, return loss 4.5 dB)
-      Matched: worst reflection 0.319 at 910 MHz (SWR 1.94, return loss 9.9 dB)
-      From the antenna, fit 10 pF in series, then 8.2 nH in parallel.
-      Warning: The band reaches past the sweep, so only 850 MHz - 910 MHz was judged.
-      Warning: Nothing was measured between 852 MHz and 880 MHz, so sweep the band more finely.
-      Warning: Skipped 1 measurement at 0 Hz.
-      """)
+    Inputs(measurements, example_antenna_stock).expect_report(
+      "--band 840-910MHz",
+      """
+        Band:    840 MHz - 910 MHz, 5 measurements
+        Bare:    worst reflection 0.597 at 850 MHz (SWR 3.96, return loss 4.5 dB)
+        Matched: worst reflection 0.319 at 910 MHz (SWR 1.94, return loss 9.9 dB)
+        From the antenna, fit 10 pF in series, then 8.2 nH in parallel.
+        Warning: The band reaches past the sweep, so only 850 MHz - 910 MHz was judged.
+        Warning: Nothing was measured between 852 MHz and 880 MHz, so sweep the band more finely.
+        Warning: Skipped 1 measurement at 0 Hz.
+        """,
+    )
   })
 }
 
@@ -502,7 +525,7 @@ test "a gap can start at a measurement that the span leaves out" with scenarios 
 
   options = "--band 850-880MHz --span 850-880MHz --tolerance 5%"
   with_tool(() => {
-    expect_report(run_with_stock(measurements, short_stock, options), """
+    Inputs(measurements, example_antenna_stock).expect_report(options, """
       Band:    850 MHz - 880 MHz, 5 measurements
       Span:    850 MHz - 880 MHz, 2 measurements left out
       Bare:    worst reflection 0.531 at 872 MHz (SWR 3.26, return loss 5.5 dB)
@@ -526,18 +549,21 @@ test "a frequency keeps its twelfth digit, and a part's value keeps them all" wi
 
   stock_list = "6.800000000000001nH, 5.599999999999999e-12F\n"
   with_tool(() => {
-    expect_report(run_with_stock(measurements, stock_list, "--band 850-886MHz"), """
-      Band:    850 MHz - 886 MHz, 5 measurements
-      Bare:    worst reflection 0.597 at 850 MHz (SWR 3.96, return loss 4.5 dB)
-      Matched: worst reflection 0.332 at 880 MHz (SWR 2.00, return loss 9.6 dB)
-      From the antenna, fit 6.800000000000001 nH in series, then 5.599999999999999 pF in parallel.
-      """)
+    Inputs(measurements, stock_list).expect_report(
+      "--band 850-886MHz",
+      """
+        Band:    850 MHz - 886 MHz, 5 measurements
+        Bare:    worst reflection 0.597 at 850 MHz (SWR 3.96, return loss 4.5 dB)
+        Matched: worst reflection 0.332 at 880 MHz (SWR 2.00, return loss 9.6 dB)
+        From the antenna, fit 6.800000000000001 nH in series, then 5.599999999999999 pF in parallel.
+        """,
+    )
   })
 }
 
 test "a part's code isn't read as farads" with scenarios {
   with_tool(() => {
-    expect run_with_stock(six_steps, "5.6nH\n101F\n", "--band 850-910MHz") == refusal(
+    expect Inputs(warning_free_sweep, "5.6nH\n101F\n").run("--band 850-890MHz") == refusal(
       1,
       "stock.txt:2: '101F' needs a prefix, as in 4.7nH or 10pF, since it could be a part's code",
     )
@@ -564,7 +590,8 @@ test "a measurement that a script wrote just outside the band is on its edge" wi
     """
 
   with_tool(() => {
-    expect_report(run_with_stock(measurements, short_stock, "--band 900-950MHz"), report_900_to_950)
+    Inputs(measurements, example_antenna_stock)
+      .expect_report("--band 900-950MHz", report_900_to_950)
   })
 }
 
@@ -572,8 +599,8 @@ test "a sweep that a script ended just inside the band doesn't fall short of it"
   measurements =
     "0 1 0\n900 -0.45323 0.06393\n{inside_900_to_950}\n949.9999999999999 -0.20554 0.35445\n"
   with_tool(() => {
-    expect_report(
-      run_with_stock(measurements, short_stock, "--band 900.0000000000001-950MHz"),
+    Inputs(measurements, example_antenna_stock).expect_report(
+      "--band 900.0000000000001-950MHz",
       "{report_900_to_950}\nWarning: Skipped 1 measurement at 0 Hz.",
     )
   })
@@ -582,8 +609,8 @@ test "a sweep that a script ended just inside the band doesn't fall short of it"
 // At some angles, a magnitude of 1 rounds to just below or above that.
 test "a magnitude of 1 is reported as total reflection, at any angle" with scenarios {
   with_tool(() => {
-    write_file("stub", "# MHz MA\n100 1 {each(0..360)}")
-    expect run_command("stub -s drawer -b 100-100MHz").stderr.lines()[1..] == [
+    stub = Inputs { sweep: "# MHz MA\n100 1 {each(0..360)}", stock: drawer }
+    expect stub.run("-b 100-100MHz").stderr.lines()[1..] == [
       "Bare:    worst reflection 1.000 at 100 MHz (SWR ∞, return loss 0.0 dB)",
       "No pair can help, since the antenna reflects all its power somewhere in the band.",
     ]
@@ -704,9 +731,7 @@ test "the chart never replaces an input, and a failed save is reported" with sce
 
 // Runs the command on the job's files, and compares all that it prints with the model.
 fn expect_model_followed(job: Job) {
-  write_file("antenna", job.sweep_file())
-  write_file("stock", job.stock_file())
-  result = run_command("antenna -s stock -b {job.band_option()}{job.span_option()}")
+  result = Inputs.of(job).run("-b {job.band_option()}{job.span_option()}")
   expect result.exit_code == 0
   fitted = job.expect_report(result.stderr)
   chart_model.expect_chart(result.stdout, job, fitted, result.stderr)
@@ -737,14 +762,12 @@ test "a span that leaves nothing out changes nothing in the report or the chart"
   percents: [u8; 4],
 ) with scenarios {
   job = some_job.with_tolerances(percents)
-  command = "antenna -s stock -b {job.band_option()}"
+  (given, options) = (Inputs.of(job), "-b {job.band_option()}")
   with_tool(() => {
-    write_file("antenna", job.sweep_file())
-    write_file("stock", job.stock_file())
-    without = run_command(command)
+    without = given.run(options)
     expect without.exit_code == 0
-    expect run_command("{command} --span {job.loads[0].hertz}-{job.loads[6].hertz}Hz") == without
-    expect run_command("{command} --span 1Hz-1000GHz") == without
+    expect given.run("{options} --span {job.loads[0].hertz}-{job.loads[6].hertz}Hz") == without
+    expect given.run("{options} --span 1Hz-1000GHz") == without
   })
 }
 
@@ -763,21 +786,19 @@ test "rewriting frequencies that round to the same 12 digits changes nothing" (
     ways[at].of((hertz[at] * 1000.0).to_int() else panic("it's in range"), -3)
   })
 
-  var sweep_file = job.sweep_file()
+  plain = Inputs.of(job)
+  var sweep = plain.sweep
   for at in 0..7 {
-    sweep_file = sweep_file.replace("\n{hertz[at]} ", "\n{rewritten[at]} ")
+    sweep = sweep.replace("\n{hertz[at]} ", "\n{rewritten[at]} ")
   }
 
   // The first dash ends the low edge, so that one can't have a negative exponent.
   (band_low, span_low) = (without_exponent(rewritten[7]), without_exponent(rewritten[9]))
   with_tool(() => {
-    write_file("stock", job.stock_file())
-    write_file("plain", job.sweep_file())
-    write_file("rewritten", sweep_file)
-    expected = run_command("plain -s stock -b {job.band_option()}{job.span_option()}")
+    expected = plain.run("-b {job.band_option()}{job.span_option()}")
     expect expected.exit_code == 0
-    expect run_command(
-      "rewritten -s stock -b {band_low}-{rewritten[8]}Hz --span {span_low}-{rewritten[10]}Hz"
+    expect Inputs { ..plain, sweep }.run(
+      "-b {band_low}-{rewritten[8]}Hz --span {span_low}-{rewritten[10]}Hz"
     ) == expected
   })
 }
@@ -797,7 +818,7 @@ test "with no tolerance above zero, the chart is what it always was" with scenar
   )
 
   with_tool(() => {
-    expect run_with_stock(five_steps, stock_list, "-b 840-880MHz").exit_code == 0
+    expect Inputs(warning_free_sweep, stock_list).run("-b 840-880MHz -o chart.svg").exit_code == 0
     expect codec.hex(sha256.sha256(read_file("chart.svg") else "")) == digest
   })
 }
@@ -805,14 +826,12 @@ test "with no tolerance above zero, the chart is what it always was" with scenar
 test "tolerances of zero change nothing in the report or the chart" (some_job: SomeJob)
     with scenarios {
   job = some_job.job()
-  command = "antenna -s stock -b {job.band_option()}"
+  (given, options) = (Inputs.of(job), "-b {job.band_option()}")
   with_tool(() => {
-    write_file("antenna", job.sweep_file())
-    write_file("stock", job.stock_file())
-    without = run_command(command)
-    expect run_command("{command} --tolerance 0%") == without
-    write_file("stock", job.stock_file().replace("H", "H ±0%").replace("F", "F +/- 0.0 pF"))
-    expect run_command("{command} --tolerance 10%") == without
+    without = given.run(options)
+    expect given.run("{options} --tolerance 0%") == without
+    stock = given.stock.replace("H", "H ±0%").replace("F", "F +/- 0.0 pF")
+    expect Inputs { ..given, stock }.run("{options} --tolerance 10%") == without
   })
 }
 
@@ -848,11 +867,9 @@ test "adding measurements at 0 Hz changes nothing but their warning" (
     "{job.band_option()} --span {job.band_option()}",
   )
   with_tool(() => {
-    write_file("stock", job.stock_file())
-    write_file("antenna", job.sweep_file())
-    without = run_command("antenna -s stock -b {band}")
-    write_file("antenna", with_zeros(job.sweep_file(), zeros))
-    result = run_command("antenna -s stock -b {band}")
+    plain = Inputs.of(job)
+    without = plain.run("-b {band}")
+    result = Inputs { ..plain, sweep: with_zeros(plain.sweep, zeros) }.run("-b {band}")
     expect result.exit_code == 0 and result.stderr == "{without.stderr}Warning: {warning}\n"
 
     // The warning ends the chart's description, and has one line of the SVG for the panel.
