@@ -6,19 +6,20 @@ import server/scenarios { CommandResult, read_file, run_command, write_file }
 import ./chart_model
 import ./numeral
 import ./run_model { Job, SomeJob, SomeRewriting }
-import ./runs/inputs { Inputs, example_antenna_stock, matching_stock, warning_free_sweep }
+import ./runs/inputs { Inputs, example_antenna_stock, warning_free_sweep }
 
 // This antenna is 25 ohms at 100 MHz, with some reactance on either side.
 const whip =
   "! A whip\n# MHz Z RI R 50\n90 0.5 -0.4\n99 0.5 -0.04\n100 0.5 0\n101 0.5 0.04\n110 0.5 0.4\n"
 
-const drawer = "10nH, 39nH, 150nH  # coils\n10pF, 33pF\n"
+pub const drawer = "10nH, 39nH, 150nH  # coils\n10pF, 33pF\n"
 
-fn with_tool(scene: fn()) {
+// Only this file can name `main`, so the tests in runs/ come here for their machine.
+pub fn with_tool(scene: fn()) {
   scenarios.run(main, autostart: false, files: [("whip", whip), ("drawer", drawer)], scene)
 }
 
-fn refusal(exit_code: u8, message: Str) -> CommandResult {
+pub fn refusal(exit_code: u8, message: Str) -> CommandResult {
   CommandResult { exit_code, stderr: "smith: {message}\n" }
 }
 
@@ -34,129 +35,6 @@ test "the report gives the pair, and the worst reflection before and after" with
       Warning: Only 3 frequencies were measured in the band, so sweep it more finely.
 
       """
-  })
-}
-
-test "the report says when no pair helps, and warns of a band past the sweep" with scenarios {
-  with_tool(() => {
-    result = Inputs("100 0 0", drawer).run("-b {each("99-100MHz", "100-101MHz")}")
-    expect result.exit_code == 0
-    expect result.stderr.lines()[1..] == [
-      "Bare:    worst reflection 0.000 at 100 MHz (SWR 1.00, return loss ∞ dB)",
-      "No pair in stock lowers the worst reflection by more than 0.001.",
-      "Warning: The band reaches past the sweep, so only 100 MHz - 100 MHz was judged.",
-      "Warning: Only 1 frequency was measured in the band, so sweep it more finely.",
-    ]
-  })
-}
-
-test "the report warns of a reflection above 1" with scenarios {
-  with_tool(() => {
-    result = Inputs { sweep: "# MHz MA\n100 1.02 5\n101 1 3", stock: drawer }.run("-b 100-101MHz")
-    expect result.exit_code == 0
-    expect result.stderr.lines()[1..] == [
-      "Bare:    worst reflection 1.020 at 100 MHz (SWR ∞, return loss -0.2 dB)",
-      "No pair can help, since the antenna reflects all its power somewhere in the band.",
-      "Warning: The reflection is above 1 in 1 measurement, so check the calibration.",
-      "Warning: Only 2 frequencies were measured in the band, so sweep it more finely.",
-    ]
-  })
-}
-
-test "a pair that was judged on one frequency of a wide band comes with a warning" with scenarios {
-  with_tool(() => {
-    Inputs("800 0.5 -0.5\n865 0.3 -0.4\n950 -0.2 -0.5\n", matching_stock).expect_report(
-      "--band 801-949MHz",
-      """
-        Band:    801 MHz - 949 MHz, 1 measurement
-        Bare:    worst reflection 0.500 at 865 MHz (SWR 3.00, return loss 6.0 dB)
-        Matched: worst reflection 0.049 at 865 MHz (SWR 1.10, return loss 26.3 dB)
-        From the antenna, fit 10 nH in parallel, then 3.3 pF in series.
-        Warning: Only 1 frequency was measured in the band, so sweep it more finely.
-        """,
-    )
-  })
-}
-
-test "a thinly measured band is warned of when no pair is offered" with scenarios {
-  with_tool(() => {
-    measurements = "850 0.01 0.01\n860 0.01 0\n860 0.012 0\n870 0 0.01\n880 -0.02 0\n890 -0.05 0\n"
-    Inputs(measurements, matching_stock).expect_report(
-      "--band 850-880MHz",
-      """
-        Band:    850 MHz - 880 MHz, 5 measurements
-        Bare:    worst reflection 0.020 at 880 MHz (SWR 1.04, return loss 34.0 dB)
-        No pair in stock lowers the worst reflection by more than 0.001.
-        Warning: Only 4 frequencies were measured in the band, so sweep it more finely.
-        """,
-    )
-  })
-}
-
-test "a sweep that starts at 0 Hz is matched, with a warning" with scenarios {
-  with_tool(() => {
-    Inputs("0 1 0\n{warning_free_sweep}", matching_stock).expect_report(
-      "--band 850-890MHz",
-      """
-        Band:    850 MHz - 890 MHz, 5 measurements
-        Bare:    worst reflection 0.540 at 850 MHz (SWR 3.35, return loss 5.3 dB)
-        Matched: worst reflection 0.124 at 890 MHz (SWR 1.28, return loss 18.1 dB)
-        From the antenna, fit 10 nH in parallel, then 3.3 pF in series.
-        Warning: Skipped 1 measurement at 0 Hz.
-        """,
-    )
-  })
-}
-
-test "measurements at 0 Hz get one warning, and count in no other" with scenarios {
-  with_tool(() => {
-    measurements = "0.000E+09 1.5 0\n" + warning_free_sweep.replace("870 ", "-0.0 1e30 0\n870 ")
-    Inputs(measurements, matching_stock).expect_report(
-      "--band 860-860MHz",
-      """
-        Band:    860 MHz - 860 MHz, 1 measurement
-        Bare:    worst reflection 0.500 at 860 MHz (SWR 3.00, return loss 6.0 dB)
-        Matched: worst reflection 0.044 at 860 MHz (SWR 1.09, return loss 27.1 dB)
-        From the antenna, fit 10 nH in parallel, then 3.3 pF in series.
-        Warning: Skipped 2 measurements at 0 Hz.
-        """,
-    )
-  })
-}
-
-test "all four warnings come in order" with scenarios {
-  with_tool(() => {
-    Inputs("0 1.2 0\n850 0.34 -0.42\n860 0.30 -0.40\n950 1.01 0.1\n", matching_stock).expect_report(
-      "--band 840-865MHz",
-      """
-        Band:    840 MHz - 865 MHz, 2 measurements
-        Bare:    worst reflection 0.540 at 850 MHz (SWR 3.35, return loss 5.3 dB)
-        Matched: worst reflection 0.100 at 850 MHz (SWR 1.22, return loss 20.0 dB)
-        From the antenna, fit 10 nH in parallel, then 3.3 pF in series.
-        Warning: The band reaches past the sweep, so only 850 MHz - 860 MHz was judged.
-        Warning: The reflection is above 1 in 1 measurement, so check the calibration.
-        Warning: Only 2 frequencies were measured in the band, so sweep it more finely.
-        Warning: Skipped 1 measurement at 0 Hz.
-        """,
-    )
-  })
-}
-
-test "a measurement at 0 Hz doesn't save a run that has to fail" with scenarios {
-  with_tool(() => {
-    expect Inputs("0 1 0\n", matching_stock).run("--band 850-890MHz")
-      == refusal(1, "a.s1p: there are no measurements")
-    expect Inputs("0 1 0\n1e-999 1 0\n{warning_free_sweep}", matching_stock)
-        .run("--band 850-890MHz")
-      == refusal(1, "a.s1p:3: the frequency has to be a number from 1e-18 to 1e18 Hz")
-    expect Inputs("0 1 0\n0 1 oops\n{warning_free_sweep}", matching_stock).run("--band 850-890MHz")
-      == refusal(1, "a.s1p:3: a measurement isn't a number")
-    expect Inputs("0 1 0\n{warning_free_sweep}", matching_stock).run("--band 1-2MHz") == refusal(
-      1,
-      "nothing was measured in the band 1 MHz - 2 MHz; the sweep spans 850 MHz - 890 MHz",
-    )
-    expect Inputs("0 1 0\n{warning_free_sweep}", matching_stock).run("--band 0-890MHz").exit_code
-      == 2
   })
 }
 
@@ -435,105 +313,6 @@ test "a span doesn't save a run that has to fail" with scenarios {
       1,
       "nothing was measured in the band 900 MHz - 910 MHz; the sweep spans 50 MHz - 3 GHz",
     )
-  })
-}
-
-test "a band that's mostly unmeasured is warned of" with scenarios {
-  measurements = """
-    850 -0.49953 -0.32650
-    852 -0.50211 -0.31118
-    854 -0.50433 -0.29574
-    856 -0.50621 -0.28021
-    858 -0.50773 -0.26458
-    920 -0.37237 0.20055
-    """
-
-  with_tool(() => {
-    Inputs(measurements, example_antenna_stock).expect_report(
-      "--band 850-915MHz",
-      """
-        Band:    850 MHz - 915 MHz, 5 measurements
-        Bare:    worst reflection 0.597 at 850 MHz (SWR 3.96, return loss 4.5 dB)
-        Matched: worst reflection 0.085 at 858 MHz (SWR 1.19, return loss 21.4 dB)
-        From the antenna, fit 6.8 nH in series, then 5.6 pF in parallel.
-        Warning: Nothing was measured between 858 MHz and 915 MHz, so sweep the band more finely.
-        """,
-    )
-  })
-}
-
-const gap_of_a_third = """
-  850 -0.49953 -0.32650
-  860 -0.50890 -0.24887
-  870 -0.50916 -0.16949
-  890 -0.48121 -0.01152
-  900 -0.45323 0.06393
-  910 -0.41665 0.13505
-  """
-
-test "a gap of exactly a third of the band isn't warned of" with scenarios {
-  with_tool(() => {
-    Inputs("0 1 0\n{gap_of_a_third}", example_antenna_stock).expect_report(
-      "--band 850-910MHz",
-      """
-        Band:    850 MHz - 910 MHz, 6 measurements
-        Bare:    worst reflection 0.597 at 850 MHz (SWR 3.96, return loss 4.5 dB)
-        Matched: worst reflection 0.319 at 910 MHz (SWR 1.94, return loss 9.9 dB)
-        From the antenna, fit 10 pF in series, then 8.2 nH in parallel.
-        Warning: Skipped 1 measurement at 0 Hz.
-        """,
-    )
-  })
-}
-
-test "the lower of two equal gaps is named, in its place among the warnings" with scenarios {
-  measurements = """
-    0 1 0
-    850 -0.49953 -0.32650
-    852 -0.50211 -0.31118
-    880 -0.49995 -0.08986
-    882 -0.49696 -0.07403
-    910 -0.41665 0.13505
-    """
-
-  with_tool(() => {
-    Inputs(measurements, example_antenna_stock).expect_report(
-      "--band 840-910MHz",
-      """
-        Band:    840 MHz - 910 MHz, 5 measurements
-        Bare:    worst reflection 0.597 at 850 MHz (SWR 3.96, return loss 4.5 dB)
-        Matched: worst reflection 0.319 at 910 MHz (SWR 1.94, return loss 9.9 dB)
-        From the antenna, fit 10 pF in series, then 8.2 nH in parallel.
-        Warning: The band reaches past the sweep, so only 850 MHz - 910 MHz was judged.
-        Warning: Nothing was measured between 852 MHz and 880 MHz, so sweep the band more finely.
-        Warning: Skipped 1 measurement at 0 Hz.
-        """,
-    )
-  })
-}
-
-test "a gap can start at a measurement that the span leaves out" with scenarios {
-  measurements = """
-    800 -0.34530 -0.65040
-    872 -0.50808 -0.15354
-    874 -0.50662 -0.13758
-    876 -0.50478 -0.12164
-    878 -0.50256 -0.10573
-    880 -0.49995 -0.08986
-    900 -0.45323 0.06393
-    """
-
-  options = "--band 850-880MHz --span 850-880MHz --tolerance 5%"
-  with_tool(() => {
-    Inputs(measurements, example_antenna_stock).expect_report(options, """
-      Band:    850 MHz - 880 MHz, 5 measurements
-      Span:    850 MHz - 880 MHz, 2 measurements left out
-      Bare:    worst reflection 0.531 at 872 MHz (SWR 3.26, return loss 5.5 dB)
-      Matched: worst reflection 0.074 at 880 MHz (SWR 1.16, return loss 22.7 dB)
-      Limits:  worst reflection 0.117 at 880 MHz (SWR 1.26, return loss 18.7 dB), part 1 high, part 2 high
-      From the antenna, fit 10 pF ±5% in series, then 6.8 nH ±5% in parallel.
-      Warning: Nothing was measured between 850 MHz and 872 MHz, so sweep the band more finely.
-      """)
   })
 }
 
@@ -832,51 +611,5 @@ test "tolerances of zero change nothing in the report or the chart" (some_job: S
     expect given.run("{options} --tolerance 0%") == without
     stock = given.stock.replace("H", "H ±0%").replace("F", "F +/- 0.0 pF")
     expect Inputs { ..given, stock }.run("{options} --tolerance 10%") == without
-  })
-}
-
-// A line at 0 Hz, and where it goes among the data.
-data SomeZero { place: u8, spelling: u8, values: (Finite, Finite) }
-type Finite = F64 where it.is_finite()  // Any other value isn't a number, and is refused.
-
-const zero_spellings: List<Text> = ["0", "-0.0", "0.000E+09", "+.0e-999"]
-
-fn with_zeros(sweep_file: Str, zeros: [SomeZero]) -> Text {
-  var lines: List<Text> = sweep_file.lines().map(line => "{line}")
-  for zero in zeros {
-    frequency = zero_spellings[Int(zero.spelling) % zero_spellings.size]
-    lines.insert(1 + Int(zero.place) % lines.size, "{frequency} {zero.values.0} {zero.values.1}")
-  }
-
-  lines.join("\n")
-}
-
-test "adding measurements at 0 Hz changes nothing but their warning" (
-  some_job: SomeJob,
-  first: SomeZero,
-  others: [SomeZero],
-) with scenarios {
-  job = some_job.job()
-  zeros = [first] + others
-  warning = "Skipped {zeros.size.with_noun("measurement")} at 0 Hz."
-
-  // The second band is thinly measured, and reaches below the sweep. The third comes with a span.
-  band = each(
-    job.band_option(),
-    "1-{job.loads[1].hertz}Hz",
-    "{job.band_option()} --span {job.band_option()}",
-  )
-  with_tool(() => {
-    plain = Inputs.of(job)
-    without = plain.run("-b {band}")
-    result = Inputs { ..plain, sweep: with_zeros(plain.sweep, zeros) }.run("-b {band}")
-    expect result.exit_code == 0 and result.stderr == "{without.stderr}Warning: {warning}\n"
-
-    // The warning ends the chart's description, and has one line of the SVG for the panel.
-    lines =
-      result.stdout.replace("\nWarning: {warning}</desc>", "</desc>").lines().map(line => "{line}")
-    expect lines.count(line => line.ends_with(">{warning}</text></g>")) == 1
-    expect lines.filter(line => not line.ends_with(">{warning}</text></g>")).join("\n") + "\n"
-      == without.stdout
   })
 }
