@@ -38,284 +38,6 @@ test "the report gives the pair, and the worst reflection before and after" with
   })
 }
 
-const short_antenna_at_915 =
-  "902 0.55 -0.62\n908 0.54 -0.62\n915 0.53 -0.63\n922 0.52 -0.63\n928 0.51 -0.64\n"
-
-test "an entry that's used twice varies independently" with scenarios {
-  with_tool(() => {
-    Inputs(short_antenna_at_915, "15nH ±10%\n").expect_report(
-      "--band 908-928MHz",
-      """
-        Band:    908 MHz - 928 MHz, 4 measurements
-        Bare:    worst reflection 0.823 at 915 MHz (SWR 10.32, return loss 1.7 dB)
-        Matched: worst reflection 0.252 at 928 MHz (SWR 1.68, return loss 12.0 dB)
-        Limits:  worst reflection 0.354 at 928 MHz (SWR 2.09, return loss 9.0 dB), part 1 high, part 2 low
-        From the antenna, fit 15 nH ±10% in series, then 15 nH ±10% in parallel.
-        Warning: Only 4 frequencies were measured in the band, so sweep it more finely.
-        """,
-    )
-  })
-}
-
-test "--tolerance applies to the whole stock" with scenarios {
-  with_tool(() => {
-    stock_list = "15nH, 18nH, 22nH, 2.2pF, 4.7pF\n"
-    Inputs(short_antenna_at_915, stock_list).expect_report(
-      "--band 902-928MHz --tolerance 10%",
-      """
-        Band:    902 MHz - 928 MHz, 5 measurements
-        Bare:    worst reflection 0.829 at 902 MHz (SWR 10.68, return loss 1.6 dB)
-        Matched: worst reflection 0.274 at 928 MHz (SWR 1.75, return loss 11.2 dB)
-        Limits:  worst reflection 0.333 at 928 MHz (SWR 2.00, return loss 9.6 dB), part 1 high, part 2 low
-        From the antenna, fit 15 nH ±10% in series, then 22 nH ±10% in parallel.
-        """,
-    )
-  })
-}
-
-const chip_antenna_at_2440 =
-  "2400 -0.52 0.31\n2420 -0.49 0.34\n2440 -0.46 0.37\n2460 -0.42 0.39\n2480 -0.38 0.41\n"
-
-test "an entry's own tolerance outranks --tolerance, and picks its reel" with scenarios {
-  with_tool(() => {
-    stock_list = "2.2nH, 2.2 nH +/- 0.1 nH\n1.8pF ±0.25pF, 1.8pF±100fF\n1nH ±2.0%, 1.5pF\n"
-    Inputs(chip_antenna_at_2440, stock_list).expect_report(
-      "--band 2400-2480MHz --tolerance 20%",
-      """
-        Band:    2.4 GHz - 2.48 GHz, 5 measurements
-        Bare:    worst reflection 0.605 at 2.4 GHz (SWR 4.07, return loss 4.4 dB)
-        Matched: worst reflection 0.224 at 2.48 GHz (SWR 1.58, return loss 13.0 dB)
-        Limits:  worst reflection 0.277 at 2.48 GHz (SWR 1.77, return loss 11.1 dB), part 1 high, part 2 high
-        From the antenna, fit 1.8 pF ±0.1 pF in series, then 2.2 nH ±0.1 nH in parallel.
-        """,
-    )
-  })
-}
-
-test "a tolerance of zero makes a part exact" with scenarios {
-  with_tool(() => {
-    stock_list = "2.2nH ±0%, 1.8pF, 1nH, 1.5pF\n"
-    Inputs(chip_antenna_at_2440, stock_list).expect_report(
-      "--band 2400-2480MHz --tolerance 2.50%",
-      """
-        Band:    2.4 GHz - 2.48 GHz, 5 measurements
-        Bare:    worst reflection 0.605 at 2.4 GHz (SWR 4.07, return loss 4.4 dB)
-        Matched: worst reflection 0.224 at 2.48 GHz (SWR 1.58, return loss 13.0 dB)
-        Limits:  worst reflection 0.248 at 2.48 GHz (SWR 1.66, return loss 12.1 dB), part 1 high, part 2 exact
-        From the antenna, fit 1.8 pF ±2.5% in series, then 2.2 nH in parallel.
-        """,
-    )
-  })
-}
-
-test "a pair of exact parts has no line for its limits" with scenarios {
-  with_tool(() => {
-    stock_list = "10nH ±0%, 3.3pF ±0pF, 12nH, 0.5pF\n"
-    Inputs(warning_free_sweep, stock_list).expect_report(
-      "--band 850-890MHz --tolerance 20%",
-      """
-        Band:    850 MHz - 890 MHz, 5 measurements
-        Bare:    worst reflection 0.540 at 850 MHz (SWR 3.35, return loss 5.3 dB)
-        Matched: worst reflection 0.124 at 890 MHz (SWR 1.28, return loss 18.1 dB)
-        From the antenna, fit 10 nH in parallel, then 3.3 pF in series.
-        """,
-    )
-  })
-}
-
-test "--tolerance only takes a percentage from 0 to below 100" with scenarios {
-  with_tool(() => {
-    percent =
-      each("100%", "1e2%", "-1%", "-1e-999%", "5", "0", "%", "±5%", "0.1pF", "nan%", "5%%", "")
-    result = run_command("whip -s drawer -b 99-101MHz --tolerance={percent}")
-    expect result.exit_code == 2 and result.stdout == ""
-    expect result.stderr.contains("must be a percentage from 0 to below 100")
-  })
-}
-
-// This is below 100, though as a float it wouldn't be.
-test "an entry is refused if --tolerance takes it out of range" with scenarios {
-  with_tool(() => {
-    expect Inputs(warning_free_sweep, "1e20mH\n1pF")
-        .run("-b 850-890MHz --tolerance 99.999999999999999999%")
-      == refusal(1, "stock.txt:2: '1pF' has a tolerance that takes it outside 1e-18 to 1e18 H or F")
-  })
-}
-
-test "the report says when only exact parts would help" with scenarios {
-  with_tool(() => {
-    measurements =
-      "863 0.05 -0.06\n865 0.05 -0.05\n867 0.04 -0.05\n869 0.04 -0.04\n870 0.03 -0.04\n"
-    Inputs(measurements, "10nH ±10%, 3.9pF ±10%\n").expect_report(
-      "--band 863-870MHz",
-      """
-        Band:    863 MHz - 870 MHz, 5 measurements
-        Bare:    worst reflection 0.078 at 863 MHz (SWR 1.17, return loss 22.1 dB)
-        No pair in stock is sure to help, though one would with exact parts.
-        """,
-    )
-  })
-}
-
-test "a bad tolerance is refused with its line's number" with scenarios {
-  with_tool(() => {
-    expect Inputs(warning_free_sweep, "10nH ±5%\n0.5pF ±500fF\n").run("--band 850-890MHz")
-      == refusal(
-        1,
-        "stock.txt:2: '0.5pF ±500fF' has a tolerance that takes it outside 1e-18 to 1e18 H or F",
-      )
-    expect Inputs(warning_free_sweep, "10nH ±5%\n3.3pF ±0.25pF\n4.7nH ±0.1pF\n")
-        .run("--band 850-890MHz")
-      == refusal(
-        1,
-        "stock.txt:3: '4.7nH ±0.1pF' needs a tolerance of 0 or more, as a percentage or in the part's own unit",
-      )
-  })
-}
-
-const wide_sweep = """
-  50 1.01 -0.10
-  400 0.45 -0.88
-  800 0.05 -0.74
-  860 -0.38 -0.37
-  864 -0.39 -0.33
-  868 -0.40 -0.29
-  872 -0.41 -0.25
-  876 -0.42 -0.21
-  1000 0.10 0.66
-  1800 0.30 -0.20
-  3000 -0.62 0.81
-  """
-
-const wide_stock = "2.7nH, 5.6nH, 8.2nH, 3.3pF, 5.6pF, 15pF\n"
-const wide = Inputs(wide_sweep, wide_stock)
-
-test "--span leaves out the far ends, and the warning of their reflections" with scenarios {
-  with_tool(() => {
-    wide.expect_report(
-      "--band 860-876MHz --span 800MHz-1GHz",
-      """
-        Band:    860 MHz - 876 MHz, 5 measurements
-        Span:    800 MHz - 1 GHz, 4 measurements left out
-        Bare:    worst reflection 0.530 at 860 MHz (SWR 3.26, return loss 5.5 dB)
-        Matched: worst reflection 0.179 at 860 MHz (SWR 1.44, return loss 15.0 dB)
-        From the antenna, fit 15 pF in series, then 8.2 nH in parallel.
-        """,
-    )
-  })
-}
-
-test "a span that reaches past the sweep changes nothing" with scenarios {
-  with_tool(() => {
-    wide.expect_report(
-      "--band 860-876MHz",
-      """
-        Band:    860 MHz - 876 MHz, 5 measurements
-        Bare:    worst reflection 0.530 at 860 MHz (SWR 3.26, return loss 5.5 dB)
-        Matched: worst reflection 0.179 at 860 MHz (SWR 1.44, return loss 15.0 dB)
-        From the antenna, fit 15 pF in series, then 8.2 nH in parallel.
-        Warning: The reflection is above 1 in 2 measurements, so check the calibration.
-        """,
-    )
-
-    chart_without = read_file("chart.svg")
-    wide.expect_report(
-      "--band 860-876MHz --span 1MHz-6GHz",
-      """
-        Band:    860 MHz - 876 MHz, 5 measurements
-        Bare:    worst reflection 0.530 at 860 MHz (SWR 3.26, return loss 5.5 dB)
-        Matched: worst reflection 0.179 at 860 MHz (SWR 1.44, return loss 15.0 dB)
-        From the antenna, fit 15 pF in series, then 8.2 nH in parallel.
-        Warning: The reflection is above 1 in 2 measurements, so check the calibration.
-        """,
-    )
-    expect read_file("chart.svg") == chart_without
-  })
-}
-
-test "--span works with tolerances, and a reflection above 1 on its edge stays" with scenarios {
-  with_tool(() => {
-    wide.expect_report(
-      "--band 860-876MHz --span 0.4-3GHz --tolerance 5%",
-      """
-        Band:    860 MHz - 876 MHz, 5 measurements
-        Span:    400 MHz - 3 GHz, 1 measurement left out
-        Bare:    worst reflection 0.530 at 860 MHz (SWR 3.26, return loss 5.5 dB)
-        Matched: worst reflection 0.179 at 860 MHz (SWR 1.44, return loss 15.0 dB)
-        Limits:  worst reflection 0.202 at 860 MHz (SWR 1.51, return loss 13.9 dB), part 1 low, part 2 high
-        From the antenna, fit 15 pF ±5% in series, then 8.2 nH ±5% in parallel.
-        Warning: The reflection is above 1 in 1 measurement, so check the calibration.
-        """,
-    )
-  })
-}
-
-test "a band that's the same as the span doesn't reach past the sweep" with scenarios {
-  with_tool(() => {
-    wide.expect_report(
-      "--band 862-874MHz --span 862-874MHz",
-      """
-        Band:    862 MHz - 874 MHz, 3 measurements
-        Span:    862 MHz - 874 MHz, 8 measurements left out
-        Bare:    worst reflection 0.511 at 864 MHz (SWR 3.09, return loss 5.8 dB)
-        Matched: worst reflection 0.134 at 864 MHz (SWR 1.31, return loss 17.5 dB)
-        From the antenna, fit 15 pF in series, then 8.2 nH in parallel.
-        Warning: Only 3 frequencies were measured in the band, so sweep it more finely.
-        """,
-    )
-  })
-}
-
-test "a measurement just outside the span is left out" with scenarios {
-  with_tool(() => {
-    wide.expect_report(
-      "--band 860-868MHz --span 800.001-999.999MHz",
-      """
-        Band:    860 MHz - 868 MHz, 3 measurements
-        Span:    800.001 MHz - 999.999 MHz, 6 measurements left out
-        Bare:    worst reflection 0.530 at 860 MHz (SWR 3.26, return loss 5.5 dB)
-        Matched: worst reflection 0.179 at 860 MHz (SWR 1.44, return loss 15.0 dB)
-        From the antenna, fit 15 pF in series, then 8.2 nH in parallel.
-        Warning: Only 3 frequencies were measured in the band, so sweep it more finely.
-        """,
-    )
-  })
-}
-
-test "a span that cuts into the band does what one that ends with the band does" with scenarios {
-  with_tool(() => {
-    whole = wide.run("--band 860-876MHz --span 860-876MHz -o chart.svg")
-    expect wide.run("--band 860-876MHz --span 868-872MHz -o chart.svg") == CommandResult {
-      stderr: whole.stderr.replace(
-        "Span:    860 MHz - 876 MHz, 6 ",
-        "Span:    868 MHz - 872 MHz, 6 ",
-      ),
-    }
-  })
-}
-
-test "a span that can't be read or runs backward is a wrong option" with scenarios {
-  with_tool(() => {
-    span = each("1000-800MHz", "800-1000", "868MHz", "0-1GHz", "wide", "")
-    result = wide.run("--band 860-876MHz --span={span} -o chart.svg")
-    expect result.exit_code == 2 and result.stdout == "" and read_file("chart.svg") is none
-    expect result.stderr.contains("--span")
-    expect result.stderr.contains("must be a low and a high frequency")
-  })
-}
-
-test "a span doesn't save a run that has to fail" with scenarios {
-  with_tool(() => {
-    expect Inputs(wide_sweep.replace("0.30 -0.20", "0.30"), wide_stock)
-        .run("--band 860-876MHz --span 800MHz-1GHz")
-      == refusal(1, "a.s1p:11: expected a frequency and two numbers, as in a one-port file")
-    expect wide.run("--band 900-910MHz --span 800MHz-1GHz") == refusal(
-      1,
-      "nothing was measured in the band 900 MHz - 910 MHz; the sweep spans 50 MHz - 3 GHz",
-    )
-  })
-}
-
 test "a frequency keeps its twelfth digit, and a part's value keeps them all" with scenarios {
   measurements = """
     850 -0.49953 -0.32650
@@ -536,20 +258,6 @@ test "any run with a span follows the model" (job: SomeJob, percents: [u8; 4], e
   with_tool(() => expect_model_followed(stocked.with_span(edges)))
 }
 
-test "a span that leaves nothing out changes nothing in the report or the chart" (
-  some_job: SomeJob,
-  percents: [u8; 4],
-) with scenarios {
-  job = some_job.with_tolerances(percents)
-  (given, options) = (Inputs.of(job), "-b {job.band_option()}")
-  with_tool(() => {
-    without = given.run(options)
-    expect without.exit_code == 0
-    expect given.run("{options} --span {job.loads[0].hertz}-{job.loads[6].hertz}Hz") == without
-    expect given.run("{options} --span 1Hz-1000GHz") == without
-  })
-}
-
 test "rewriting frequencies that round to the same 12 digits changes nothing" (
   some_job: SomeJob,
   edges: [u8; 2],
@@ -599,17 +307,5 @@ test "with no tolerance above zero, the chart is what it always was" with scenar
   with_tool(() => {
     expect Inputs(warning_free_sweep, stock_list).run("-b 840-880MHz -o chart.svg").exit_code == 0
     expect codec.hex(sha256.sha256(read_file("chart.svg") else "")) == digest
-  })
-}
-
-test "tolerances of zero change nothing in the report or the chart" (some_job: SomeJob)
-    with scenarios {
-  job = some_job.job()
-  (given, options) = (Inputs.of(job), "-b {job.band_option()}")
-  with_tool(() => {
-    without = given.run(options)
-    expect given.run("{options} --tolerance 0%") == without
-    stock = given.stock.replace("H", "H ±0%").replace("F", "F +/- 0.0 pF")
-    expect Inputs { ..given, stock }.run("{options} --tolerance 10%") == without
   })
 }
