@@ -10,6 +10,9 @@ expect Band.read(each("145-145MHz", "145.0000000000001-144.9999999999999MHz"))
 expect Band.read(each("", "863-870", "868MHz", "870-863MHz", "0-1GHz", "1-2-3Hz", "1nH-2Hz"))
   is none
 
+// The first dash ends the low edge, even in its exponent.
+expect Band.read("8500e-1-915MHz") is none
+
 expect "{Band { low: 900e6, high: 1.1e9 }}" == "900 MHz - 1.1 GHz"
 
 test "both edges are in the band, whatever unit the file uses" {

@@ -2,7 +2,7 @@
 // reads and writes files. The other subjects are in runs/.
 import unicode
 import server/scenarios { CommandResult, read_file, run_command, write_file }
-import ./runs/inputs { Inputs, warning_free_sweep }
+import ./runs/inputs { Inputs, stock_for_868, warning_free_sweep }
 
 // This antenna is 25 ohms at 100 MHz, with some reactance on either side.
 const whip =
@@ -137,5 +137,42 @@ test "the chart never replaces an input, and a failed save is reported" with sce
       == refusal(3, "--out names one of the input files")
     expect read_file("whip") == whip and read_file("drawer") == drawer
     expect run_command("whip -s drawer -b 99-101MHz -o nowhere/chart.svg").exit_code == 3
+  })
+}
+
+test "a refused run writes no chart, and leaves both inputs as they were" with scenarios {
+  measurements = """
+    800 0.05 -0.74
+    860 -0.38 -0.37
+    864 -0.39 -0.33
+    868 -0.4 -0.29
+    872 -0.41 -0.25
+    876 -0.42 -0.21
+    950 -0.1 0.5
+    1000 0.1 0.66
+    1800 0.3 -0.2
+    3000 -0.62 0.81
+    """
+
+  (options, expected) = each(
+    (
+      "--band 900-910MHz --out chart.svg",
+      refusal(
+        1,
+        "nothing was measured in the band 900 MHz - 910 MHz; the sweep spans 800 MHz - 3 GHz",
+      ),
+    ),
+    (
+      "--band 860-876MHz --band 864-872MHz --out chart.svg",
+      refusal(2, "--band was given twice (see --help)"),
+    ),
+    ("--band 860-876MHz --out stock.txt", refusal(3, "--out names one of the input files")),
+  )
+
+  given = Inputs(measurements, stock_for_868)
+  with_tool(() => {
+    expect given.run(options) == expected
+    expect read_file("chart.svg") is none
+    expect read_file("a.s1p") == given.sweep and read_file("stock.txt") == given.stock
   })
 }

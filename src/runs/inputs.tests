@@ -37,3 +37,6 @@ pub const matching_stock = "5.6nH, 10nH, 3.3pF, 5.6pF\n"
 
 // This is for measurements that are taken from examples/antenna.s1p.
 pub const example_antenna_stock = "2.2nH, 2.7nH, 6.8nH, 8.2nH, 3.9pF, 5.6pF, 10pF\n"
+
+// This has a pair for the sweeps that are matched across 860-876MHz.
+pub const stock_for_868 = "2.7nH, 5.6nH, 8.2nH, 3.3pF, 5.6pF, 15pF\n"

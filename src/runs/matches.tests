@@ -5,7 +5,7 @@ import server/scenarios { read_file, run_command }
 import ../chart_model
 import ../main { drawer, with_tool }
 import ../run_model { Job, SomeJob }
-import ./inputs { Inputs, warning_free_sweep }
+import ./inputs { Inputs, stock_for_868, warning_free_sweep }
 
 test "the report gives the pair, and the worst reflection before and after" with scenarios {
   with_tool(() => {
@@ -19,6 +19,20 @@ test "the report gives the pair, and the worst reflection before and after" with
       Warning: Only 3 frequencies were measured in the band, so sweep it more finely.
 
       """
+  })
+}
+
+test "total reflection at one frequency of the band means that no pair is offered" with scenarios {
+  sweep = "# MHz S MA R 50\n860 0.5 -136\n864 0.6 -140\n868 1 -144\n872 0.6 -149\n876 0.5 -153\n"
+  with_tool(() => {
+    Inputs { sweep, stock: stock_for_868 }.expect_report(
+      "--band 860-876MHz",
+      """
+        Band:    860 MHz - 876 MHz, 5 measurements
+        Bare:    worst reflection 1.000 at 868 MHz (SWR ∞, return loss 0.0 dB)
+        No pair can help, since the antenna reflects all its power somewhere in the band.
+        """,
+    )
   })
 }
 
@@ -61,18 +75,29 @@ test "any run with a span follows the model" (job: SomeJob, percents: [u8; 4], e
   with_tool(() => expect_model_followed(stocked.with_span(edges)))
 }
 
-// The digests are of the charts that the program drew before parts had tolerances.
-test "with no tolerance above zero, the chart is what it always was" with scenarios {
-  (stock_list, digest) = each(
+// Between them, these charts have each form of the table, the circuit and its labels.
+test "the chart is the same, byte for byte" with scenarios {
+  (stock_list, options, digest) = each(
     (
       "5.6nH, 10nH, 3.3pF, 5.6pF",
+      "-b 840-880MHz",
       "78e5058e99af45c5f4377b5380b9a3d49efacfa5bc1a2115368d295c383da3fa",
     ),
-    ("1000mH", "bb19b5ff5f34b901156711a5575329aff5d14e1014b359f92e0781a8633a6607"),
+    ("1000mH", "-b 840-880MHz", "bb19b5ff5f34b901156711a5575329aff5d14e1014b359f92e0781a8633a6607"),
+    (
+      "10nH ±5%, 3.3pF",
+      "-b 850-890MHz",
+      "a6a3478a6ed5d2b1df954f575b7f11eb91dbaa46c6502e0c384b9d9a9735bbe8",
+    ),
+    (
+      "10.000000000000002nH, 3.3pF",
+      "-b 860-870MHz --span 860-880MHz",
+      "f512291461064ba3a803be8f5f4c3be5219f76eee8ea4ed16847d32564416134",
+    ),
   )
 
   with_tool(() => {
-    expect Inputs(warning_free_sweep, stock_list).run("-b 840-880MHz -o chart.svg").exit_code == 0
+    expect Inputs(warning_free_sweep, stock_list).run("{options} -o chart.svg").exit_code == 0
     expect codec.hex(sha256.sha256(read_file("chart.svg") else "")) == digest
   })
 }

@@ -2,8 +2,9 @@
 import server/scenarios { CommandResult, read_file }
 import ../main { refusal, with_tool }
 import ../run_model { SomeJob }
-import ./inputs { Inputs }
+import ./inputs { Inputs, stock_for_868 }
 
+// This runs far past 860-876MHz on both sides, and reflects more than 1 at each end.
 const wide_sweep = """
   50 1.01 -0.10
   400 0.45 -0.88
@@ -18,8 +19,7 @@ const wide_sweep = """
   3000 -0.62 0.81
   """
 
-const wide_stock = "2.7nH, 5.6nH, 8.2nH, 3.3pF, 5.6pF, 15pF\n"
-const wide = Inputs(wide_sweep, wide_stock)
+const wide = Inputs(wide_sweep, stock_for_868)
 
 test "--span leaves out the far ends, and the warning of their reflections" with scenarios {
   with_tool(() => {
@@ -97,6 +97,22 @@ test "a span that cuts into the band does what one that ends with the band does"
   })
 }
 
+test "a span that misses the band keeps its measurements, and gets no warning" with scenarios {
+  measurements = wide_sweep.replace("50 1.01 -0.10\n400 0.45 -0.88", "950 -0.1 0.5")
+  with_tool(() => {
+    Inputs(measurements, stock_for_868).expect_report(
+      "--band 860-876MHz --span 1-2GHz",
+      """
+        Band:    860 MHz - 876 MHz, 5 measurements
+        Span:    1 GHz - 2 GHz, 3 measurements left out
+        Bare:    worst reflection 0.530 at 860 MHz (SWR 3.26, return loss 5.5 dB)
+        Matched: worst reflection 0.179 at 860 MHz (SWR 1.44, return loss 15.0 dB)
+        From the antenna, fit 15 pF in series, then 8.2 nH in parallel.
+        """,
+    )
+  })
+}
+
 test "a span that reaches past the sweep changes nothing" with scenarios {
   with_tool(() => {
     wide.expect_report(
@@ -151,7 +167,7 @@ test "a span that can't be read or runs backward is a wrong option" with scenari
 
 test "a span doesn't save a run that has to fail" with scenarios {
   with_tool(() => {
-    expect Inputs(wide_sweep.replace("0.30 -0.20", "0.30"), wide_stock)
+    expect Inputs(wide_sweep.replace("0.30 -0.20", "0.30"), stock_for_868)
         .run("--band 860-876MHz --span 800MHz-1GHz")
       == refusal(1, "a.s1p:11: expected a frequency and two numbers, as in a one-port file")
     expect wide.run("--band 900-910MHz --span 800MHz-1GHz") == refusal(
