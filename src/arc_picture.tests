@@ -1,14 +1,9 @@
-import ./band { Band }
-import ./stock
-import ./touchstone
+import ./fixtures { study_of }
 
 // At 100 MHz, 30 ohms with 39 nH in series is 30 + j24.5 ohms, and with 27 pF in parallel after
 // that it's 50.0 - j1.6 ohms.
 test "the arcs lead from the band's middle measurement to its match" {
-  measured =
-    touchstone.parse("# MHz RI\n97 -0.25 -0.02\n100 -0.25 0\n101 -0.25 0.01\n102 -0.25 0.02")
-  band = Band { low: 97e6, high: 102e6 }
-  found = Study.of(measured, band, stock.parse("39nH, 27pF")) else panic("the band has samples")
+  found = study_of("97 -0.25 -0.02\n100 -0.25 0\n101 -0.25 0.01\n102 -0.25 0.02", "97-102MHz")
   picture = draw(found, found.pair() else panic("a pair helps"))
   arcs = picture.text().lines().filter(line => line.starts_with("<polyline"))
   expect arcs.size == 2

@@ -1,14 +1,10 @@
-import ./band { Band }
+import ./fixtures { study_of }
 import ./run_model { between }
-import ./stock
 import ./svg_reader
-import ./touchstone
 import ./units
 
-fn chart_of(measurements: Str, stock_list: Str = "39nH, 27pF", span: Band? = none) -> Text {
-  measured = touchstone.parse("# MHz RI\n{measurements}")
-  band = Band { low: 100e6, high: 101e6 }
-  draw(Study.of(measured, band, stock.parse(stock_list), span) else panic("the band has samples"))
+fn chart_of(measurements: Str, stock_list: Str = "39nH, 27pF", span: Str? = none) -> Text {
+  draw(study_of(measurements, "100-101MHz", span, stock_list))
 }
 
 test "a match shows both sweeps, both arcs, the circuit and the figures" {
@@ -77,12 +73,17 @@ test "the panel has room for a pair and both warnings" {
 }
 
 // Every number has as many digits as it can, so each paragraph takes as many lines as it ever does.
-fn tallest_chart(tolerance: Str, span: Band?, others: Str) -> Text {
+fn tallest_chart(tolerance: Str, span: Str?, others: Str) -> Text {
   in_band = "100.000000003 -0.25 0\n100.999999999 -0.25 0\n".repeat(5000) + others
-  measured = touchstone.parse("# MHz RI R 50.000000000000014\n0 1 0\n{in_band}110 2 0\n120 0 0")
-  band = Band.read("100.000000001-101.000000001MHz") else panic("that's a band")
-  parts = stock.parse("39.000000000000014nH{tolerance}, 27.000000000000014pF{tolerance}")
-  draw(Study.of(measured, band, parts, span) else panic("the band has samples"))
+  found = study_of(
+    "0 1 0\n{in_band}110 2 0\n120 0 0",
+    "100.000000001-101.000000001MHz",
+    span,
+    stock_list: "39.000000000000014nH{tolerance}, 27.000000000000014pF{tolerance}",
+    option_line: "# MHz RI R 50.000000000000014",
+  )
+
+  draw(found)
 }
 
 // Returns the baseline and the text of each line of the warnings.
@@ -99,7 +100,7 @@ fn warning_lines(svg: Str) -> List<(F64, Text)> {
 
 test "four warnings are set apart, and stay inside the picture below the tallest panel" {
   (tolerance, advice_lines) = each(("", 3), (" ±1.2345678901234567%", 4))
-  (span, span_lines) = each((none, 0), (Band.read("99.9999999997-110.000000001MHz"), 3))
+  (span, span_lines): (Str?, Int) = each((none, 0), ("99.9999999997-110.000000001MHz", 3))
 
   // With three more frequencies, the third warning is of a gap.
   (others, third_lines) =
@@ -136,7 +137,7 @@ test "the panel gives the span and the count, below the band" {
   svg = chart_of(
     "80 0 0\n90 0 0\n100 -0.25 0\n101 -0.25 0\n110 0 0",
     each("39nH, 27pF", "39nH ±5%, 27pF", "1000mH"),
-    Band.read("85-105MHz"),
+    "85-105MHz",
   )
 
   expect svg_reader.read(svg).panel_texts("quiet") == [
@@ -178,15 +179,14 @@ test "any sweep gives balanced tags, with finite numbers" (
 test "a chart has finite numbers at the ends of every range" {
   (hertz, ohms) = (each(1e-18, 1.0, 1e18), each(1e-18, 1.0, 1e18))
   reflection = each("0 0", "0.5 0.5", "-0.999999999998 0", "0 0.999999999998", "1e18 0")
-  measured = touchstone.parse("# Hz RI R {ohms}\n2 -1e18 0\n{hertz} {reflection}")
-  parts = stock.parse(
-    each(
-      "1e-18H, 100mH, 1e21mH, 1e-18F, 100mF, 1e21mF",
-      "2e-18H ±50%, 100mH ±1%, 8e20mH ±25%, 2e-18F ±50%, 100mF ±1%, 8e20mF ±25%",
-    )
+  stock_list = each(
+    "1e-18H, 100mH, 1e21mH, 1e-18F, 100mF, 1e21mF",
+    "2e-18H ±50%, 100mH ±1%, 8e20mH ±25%, 2e-18F ±50%, 100mF ±1%, 8e20mF ±25%",
   )
+
+  band = "{hertz.without_exponent()}-{hertz}Hz"
   svg = draw(
-    Study.of(measured, Band { low: hertz, high: hertz }, parts) else panic("the band has a sample")
+    study_of("2 -1e18 0\n{hertz} {reflection}", band, none, stock_list, "# Hz RI R {ohms}")
   )
   expect are_tags_balanced(svg)
   expect not svg.lower_ascii().contains("nan") and not svg.lower_ascii().contains("inf")
@@ -220,16 +220,13 @@ const step_scales = [(100, 6), (1, -1), (868_000_000_000, -3), (999_999_999_970,
 // Checks the report and the panel for a sweep, a band and a span that are given in steps.
 fn expect_coarse_warning(steps: [Int], low: Int, high: Int, span: (Int, Int)?) {
   (first, exponent) = each(step_scales)
-  measured = touchstone.parse(
-    "# Hz RI\n0 1 0\n" + steps.map(step => "{first + step}e{exponent} -0.25 0\n").join("")
-  )
-
-  found = Study.of(
-    measured,
+  found = study_of(
+    "0 1 0\n" + steps.map(step => "{first + step}e{exponent} -0.25 0\n").join(""),
     band_at(first + low, first + high, exponent),
-    stock.parse(each("39nH, 27pF", "1000mH")),
     span.map(((from, to)) => band_at(first + from, first + to, exponent)),
-  ) else panic("the band has samples")
+    stock_list: each("39nH, 27pF", "1000mH"),
+    option_line: "# Hz RI",
+  )
 
   expected = coarse_warning(steps, low, high, step => {
     units.format(F64.from_decimal(first + step, exponent), "Hz")
@@ -242,8 +239,9 @@ fn expect_coarse_warning(steps: [Int], low: Int, high: Int, span: (Int, Int)?) {
   expect svg_reader.read(draw(found)).panel_texts("warning").join(" ") == warnings.join(" ")
 }
 
-fn band_at(low: Int, high: Int, exponent: Int) -> Band {
-  Band { low: F64.from_decimal(low, exponent), high: F64.from_decimal(high, exponent) }
+// A low edge can't be written with a negative exponent.
+fn band_at(low: Int, high: Int, exponent: Int) -> Text {
+  "{F64.from_decimal(low, exponent).without_exponent()}-{high}e{exponent}Hz"
 }
 
 // There are few frequencies to choose from, so that they repeat, and fall on the band's edges.

@@ -1,9 +1,6 @@
-import ./band { Band }
 import ./chart
-import ./stock
-import ./study { Study }
+import ./fixtures { study_of }
 import ./svg_reader { Arc, Circle, Picture, Point, Shape, pixel_rounding }
-import ./touchstone
 
 // Resistance 1 runs from the center to 0.5 + j0.5, clockwise above the axis. Reactance 1 runs from
 // the top of the rim to 0.2 + j0.4, the other way.
@@ -29,9 +26,7 @@ test ohms_text {
 
 // The tests below judge the grid of a whole chart, so that they see every line, whatever drew it.
 fn drawn_chart() -> Picture {
-  measured = touchstone.parse("# MHz RI\n100 -0.25 0")
-  found = Study.of(measured, Band { low: 100e6, high: 100e6 }, stock.parse("39nH, 27pF"))
-  svg_reader.read(chart.draw(found else panic("the band has a sample")))
+  svg_reader.read(chart.draw(study_of("100 -0.25 0", "100-100MHz")))
 }
 
 // Returns every line of the grid but the axis. Only the traces and the panel are in groups.

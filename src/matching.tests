@@ -3,6 +3,7 @@ import ./circuit_model {
   Load, SomeLoad, SomePart, best_reflection, judged_reflection, with_value, worst_reflection,
 }
 import ./complex
+import ./fixtures { in_series }
 import ./network { Placement }
 import ./stock { Limit }
 import ./sweep { Sweep }
@@ -146,14 +147,6 @@ test "no values within the tolerances reflect more than the judged figure" (
 fn across(element: Element) -> List<Element> {
   Tolerance { low, high, .. } = element.part.tolerance else return [element]
   List.filled_by(13, step => with_value(element, low + (high - low) * F64(step) / 12.0))
-}
-
-fn in_series(stock_list: Str) -> Pair {
-  [first, second] = stock.parse(stock_list) else panic("there are two parts")
-  Pair {
-    first: Element { placement: :series, part: first },
-    second: Element { placement: :series, part: second },
-  }
 }
 
 // A huge capacitor in series does nothing at either limit.

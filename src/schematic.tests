@@ -1,6 +1,6 @@
+import ./fixtures { in_series }
 import ./network { Placement }
 import ./run_model { between }
-import ./stock
 import ./svg_reader { Shape, number }
 
 test "each part has its own symbol and value, and the first is next to the antenna" {
@@ -38,17 +38,11 @@ fn widest(text: Str) -> F64 {
   })
 }
 
-fn in_series(first: Str, second: Str) -> Pair {
-  [left, right] = stock.parse("{first}, {second}").map(part => Element { placement: :series, part })
-    else panic("there are two parts")
-  Pair { first: left, second: right }
-}
-
 test "each tolerance is below its value, and neither label can reach the other" {
   long = "27.000000000000013 pF ±1.2345678901234567%"
   first = each("39 nH", "2.2 nH ±0.25 nH", "999.999 mH ±123.45 mH", long)
   second = each("1.8 pF ±2.5%", "500 fF ±100 fF", long)
-  picture = svg_reader.read(draw(in_series(first, second)).text())
+  picture = svg_reader.read(draw(in_series("{first}, {second}")).text())
   for (group, expected) in [("part1", first), ("part2", second)] {
     lines = picture.shapes.filter(shape => shape.group == group and shape.has_class("value"))
     expect lines.map(line => line.text).join(" ") == expected
@@ -70,7 +64,7 @@ fn half_width(line: Shape) -> F64 {
 
 // Checks that the labels give both parts in full, and are clear of each other and the antenna.
 fn expect_clear_labels(first: Str, second: Str) {
-  pair = in_series(first, second)
+  pair = in_series("{first}, {second}")
   picture = svg_reader.read(draw(pair).text())
   var taken_to = 38.0  // This is the antenna's right tip.
   for (group, center, part) in [
@@ -107,6 +101,6 @@ test "any two parts' labels stay clear of each other and the antenna" (
 
 test "an exact value of up to five digits keeps the usual size, whatever the other's is" {
   short = each("1 pF", "4.7 nH", "999.99 mH", "1.2345 µF")
-  circuit = draw(in_series(short, each("1 nH", "6.800000000000001 nH"))).text()
+  circuit = draw(in_series("{short}, {each("1 nH", "6.800000000000001 nH")}")).text()
   expect circuit.contains("<text class=\"value\" y=\"-22\">{short}</text>")
 }

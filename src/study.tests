@@ -1,13 +1,4 @@
-import ./stock
-import ./touchstone
-
-fn band_of(text: Str) -> Band { Band.read(text) else panic("that's a band") }
-
-fn study_of(measurements: Str, band: Str, span: Str? = none) -> Study {
-  measured = touchstone.parse("# MHz RI\n{measurements}")
-  Study.of(measured, band_of(band), stock.parse("39nH, 27pF"), span.map(band_of))
-    else panic("the band has samples")
-}
+import ./fixtures { study_of }
 
 const uneven = "10 0 0\n100 0 0\n101 0 0\n102 0 0\n106 0 0\n110 0 0\n900 0 0"
 

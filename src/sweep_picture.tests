@@ -1,6 +1,4 @@
-import ./band { Band }
-import ./stock
-import ./touchstone
+import ./fixtures { study_of }
 
 fn real(re: F64) -> Complex { Complex { re, im: 0.0 } }
 
@@ -14,9 +12,7 @@ test "a point far off the chart breaks the trace" {
 expect outline([real(0.0), real(1e-9), real(2e-9)]) == "M465.00,460.00 L465.00,460.00"
 
 test "the whole sweep is drawn before and after, with the band picked out" {
-  measured = touchstone.parse("# MHz RI\n90 0 0.5\n100 -0.25 0\n101 -0.25 0.01\n110 0 -0.5")
-  band = Band { low: 100e6, high: 101e6 }
-  found = Study.of(measured, band, stock.parse("39nH, 27pF")) else panic("the band has samples")
+  found = study_of("90 0 0.5\n100 -0.25 0\n101 -0.25 0.01\n110 0 -0.5", "100-101MHz")
 
   bare = draw(found, none)
   expect bare.text().contains(
@@ -36,23 +32,18 @@ test "a point is drawn up to a reflection of 1.05" {
 
 test "the worst reflection's circle is only drawn inside the rim" {
   reflection = each(0.999, 1.0, 1.2)
-  measured = touchstone.parse("# MHz RI\n100 {reflection} 0")
-  found =
-    Study.of(measured, Band { low: 100e6, high: 100e6 }, []) else panic("the band has samples")
+  found = study_of("100 {reflection} 0", "100-100MHz")
   expect draw(found, none).text().contains("'worst'") == (reflection < 1.0)
 }
 
 test "a sweep is drawn through what stays, with a break where measurements were left out" {
-  measured =
-    touchstone.parse("# MHz RI\n70 0.1 0\n80 0.2 0\n90 0.3 0\n100 0.4 0\n110 0.5 0\n120 0.6 0")
-  (low, high, expected) = each(
-    (90e6, 110e6, "M585.00,460.00 L585.00,460.00 L625.00,460.00 L665.00,460.00"),
-    (80e6, 90e6, "M545.00,460.00 L545.00,460.00 L585.00,460.00 L625.00,460.00"),
-    (80e6, 80e6, "M545.00,460.00 L545.00,460.00 M625.00,460.00 L625.00,460.00"),
-    (1e9, 2e9, "M625.00,460.00 L625.00,460.00"),
+  measurements = "70 0.1 0\n80 0.2 0\n90 0.3 0\n100 0.4 0\n110 0.5 0\n120 0.6 0"
+  (span, expected) = each(
+    ("90-110MHz", "M585.00,460.00 L585.00,460.00 L625.00,460.00 L665.00,460.00"),
+    ("80-90MHz", "M545.00,460.00 L545.00,460.00 L585.00,460.00 L625.00,460.00"),
+    ("80-80MHz", "M545.00,460.00 L545.00,460.00 M625.00,460.00 L625.00,460.00"),
+    ("1-2GHz", "M625.00,460.00 L625.00,460.00"),
   )
 
-  found = Study.of(measured, Band { low: 100e6, high: 100e6 }, [], Band { low, high })
-    else panic("the band has samples")
-  expect sweep_outline(found, none) == expected
+  expect sweep_outline(study_of(measurements, "100-100MHz", span), none) == expected
 }
