@@ -1,4 +1,4 @@
-import ./run_model { SomeRewriting }
+import ./rewriting { SomeRewriting }
 import ./touchstone
 
 expect Band.read(each("863-870MHz", "863MHz-0.87GHz", "863000 kHz - 870 MHz", "8.63e8-8.7e8Hz"))

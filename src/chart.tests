@@ -1,6 +1,6 @@
 import ./fixtures { study_of }
-import ./run_model { between }
 import ./svg_reader
+import ./text_reader { between, number }
 import ./units
 
 fn chart_of(measurements: Str, stock_list: Str = "39nH, 27pF", span: Str? = none) -> Text {
@@ -68,7 +68,7 @@ test "the panel has room for a pair and both warnings" {
   expect svg.contains("<polyline")
     and svg.contains("reaches past")
     and svg.contains("calibration.<")
-  tops = svg.split_text("translate(955,")[1..].map(rest => svg_reader.number(rest.cut(')').0))
+  tops = svg.split_text("translate(955,")[1..].map(rest => number(rest.cut(')').0))
   expect tops.all(top => top + 21.0 <= F64(canvas.height))
 }
 
@@ -91,10 +91,7 @@ fn warning_lines(svg: Str) -> List<(F64, Text)> {
   blocks = svg.split_text("translate(955,")[1..].filter(block => block.contains("class='warning'"))
   blocks.map(block => {
     (top, baseline) = (block.cut(')').0, between(block, " y='", "'"))
-    (
-      svg_reader.number(top) + svg_reader.number(baseline),
-      "{between(block, "y='{baseline}'>", "<")}",
-    )
+    (number(top) + number(baseline), "{between(block, "y='{baseline}'>", "<")}")
   })
 }
 
@@ -116,9 +113,7 @@ test "four warnings are set apart, and stay inside the picture below the tallest
   // The font is 15 pixels high, and its descenders reach 4 below the baseline.
   lines = warning_lines(svg)
   expect lines.size == 3 + 2 + third_lines + 1
-  expect lines.all(
-    ((baseline, _)) => baseline + 4.0 <= svg_reader.number(picture.shapes[0].get("height"))
-  )
+  expect lines.all(((baseline, _)) => baseline + 4.0 <= number(picture.shapes[0].get("height")))
   for at in 1..lines.size {
     step = lines[at].0 - lines[at - 1].0
     expect if lines[at - 1].1.ends_with(".") { step >= 25.0 } else { 17.0 <= step <= 19.0 }

@@ -1,8 +1,9 @@
 // What a whole run's chart has to show, worked out in ohms by the circuit model.
 import ./circuit_model { Load, combinations }
 import ./network { Element }
-import ./run_model { Job, between, has_tolerance }
-import ./svg_reader { Circle, Picture, Point, number, pixel_rounding }
+import ./run_model { Job, has_tolerance }
+import ./svg_reader { Circle, Picture, Point, pixel_rounding }
+import ./text_reader { between, number }
 
 // A picture, and the impedance that its center has to stand for.
 data Chart { picture: Picture, rim: Circle, reference_ohms: F64 }
@@ -118,7 +119,7 @@ fn Chart.expect_panel(self, job: Job, fitted: [Element], report: Str) {
   lines = job.main_lines(report)
   heading = @picture.panel_texts("quiet").join(" ")
   expect heading.starts_with(lines[0].trim_prefix("Band:").trim())
-  if job.staying().size < job.loads.size {
+  if job.left_out() > 0 {
     expect heading.contains("Span: {between(report, "Span:    ", "\n")} ")
   } else {
     expect not heading.contains("Span")

@@ -1,6 +1,7 @@
 import ./chart
 import ./fixtures { study_of }
 import ./svg_reader { Arc, Circle, Picture, Point, Shape, pixel_rounding }
+import ./text_reader { number }
 
 // Resistance 1 runs from the center to 0.5 + j0.5, clockwise above the axis. Reactance 1 runs from
 // the top of the rim to 0.2 + j0.4, the other way.
@@ -75,7 +76,7 @@ test "no line is wide enough to fill the gap" {
   [_, rule] =
     style.text.split_text("\n.{each("minor", "major", "disc")} ") else panic("there's one")
   width = rule.cut('}').0.cut_text("stroke-width:").1 else panic("it has a width")
-  expect 0.0 < svg_reader.number(width.cut(';').0.trim()) <= 1.5
+  expect 0.0 < number(width.cut(';').0.trim()) <= 1.5
 }
 
 test "every drawn line heads for the open circuit, and ends on a line that crosses it" {

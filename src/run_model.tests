@@ -6,7 +6,7 @@ import ./circuit_model {
 }
 import ./network { Element, Placement }
 import ./stock { Part }
-import ./svg_reader { number }
+import ./text_reader { between, number }
 
 // The loads are in order of frequency, and all but the first and the last are in the band.
 pub data Job { reference_ohms: F64, loads: List<Load>, parts: List<Part>, span: Span? = none }
@@ -60,19 +60,6 @@ pub fn SomeJob.with_tolerances(self, percents: [u8; 4]) -> Job {
 pub fn Job.with_span(self, edges: [u8; 2]) -> Job {
   hertz = edges.map(edge => @loads[Int(edge) % 7].hertz + F64(Int(edge) / 7 % 3 - 1) * 0.5e6)
   Job { ..self, span: Span { low: min(hertz[0], hertz[1]), high: max(hertz[0], hertz[1]) } }
-}
-
-// Another way to write a frequency, which is off by less than half of its last digit.
-pub data SomeRewriting { is_below: Bool, next_digit: u8, nines: u8, last_digits: u32, point: u8 }
-
-// Writes a number near `digits` times ten to the `exponent`, with its point anywhere.
-pub fn SomeRewriting.of(self, digits: Int, exponent: Int) -> Text {
-  // Many nines bring it nearer to halfway than a float could tell.
-  error = "{@next_digit % 5}{"9".repeat(@nines % 20)}{@last_digits}"
-  complement = error.bytes.map(digit => "{'9' - digit}").join("")
-  written = if @is_below { "0{digits - 1}{complement}9" } else { "0{digits}{error}0" }
-  point = Int(@point) % written.size
-  "{written[..point]}.{written[point..]}e{exponent - error.size - 1 + written.size - point}"
 }
 
 // The measurements are written from the highest frequency down, since any order has to do.
@@ -142,11 +129,6 @@ fn is_rounded(text: Str, exact: F64, places: Int) -> Bool {
   text.cut('.').1?.size == places and number(text).is_near(exact, 0.500001 / F64(10).powi(places))
 }
 
-pub fn between(line: Str, before: Str, after: Str) -> Str {
-  rest = line.cut_text(before).1 else panic("'{line}' has no '{before}'")
-  rest.cut_text(after).0
-}
-
 fn read_hertz(text: Str) -> F64 {
   (frequency, unit) = text.cut(' ')
   expect unit == "MHz" or unit == "GHz"
@@ -180,25 +162,32 @@ pub fn Job.expect_gap_warning(self, warning: Str) {
   expect read_hertz(high).is_near(@loads[4].hertz, 1.0)
 }
 
-// Checks the warning, and the line for the span if one is due. Returns the report's other lines.
+pub fn Job.left_out(self) -> Int { @loads.size - @staying().size }
+
+fn Job.expect_span_line(self, line: Str) {
+  span = @span else panic("only a span leaves anything out")
+  expect read_hertz(between(line, "Span:    ", " - ")).is_near(span.low, 1.0)
+  expect read_hertz(between(line, " - ", ", ")).is_near(span.high, 1.0)
+  expect line.ends_with(
+    if @left_out() == 1 { ", 1 measurement left out" } else { ", 2 measurements left out" }
+  )
+}
+
+// A job's report ends with one warning, and its second line is the span's if one is due. Returns
+// the other lines.
 pub fn Job.main_lines(self, report: Str) -> List<Str> {
   var lines = report.lines()
-  @expect_gap_warning(lines.pop()?.strip_prefix("Warning: ") else panic("there's no warning"))
-  left_out = @loads.size - @staying().size
-  if @span is some(span) and left_out > 0 {
-    line = lines.remove(1)
-    expect read_hertz(between(line, "Span:    ", " - ")).is_near(span.low, 1.0)
-    expect read_hertz(between(line, " - ", ", ")).is_near(span.high, 1.0)
-    expect line.ends_with(
-      if left_out == 1 { ", 1 measurement left out" } else { ", 2 measurements left out" }
-    )
-  }
-
+  _ = lines.pop()
+  if @left_out() > 0 { _ = lines.remove(1) }
   lines
 }
 
 // Returns the elements that the report says to fit, which are two or none.
 pub fn Job.expect_report(self, report: Str) -> List<Element> {
+  printed = report.lines()
+  @expect_gap_warning(printed.last()?.strip_prefix("Warning: ") else panic("there's no warning"))
+  if @left_out() > 0 { @expect_span_line(printed[1]) }
+
   lines = @main_lines(report)
   expect lines[0].starts_with("Band: ") and lines[0].ends_with(", 5 measurements")
   @expect_figures(lines[1], "Bare:", [])

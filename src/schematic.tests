@@ -1,7 +1,7 @@
 import ./fixtures { in_series }
 import ./network { Placement }
-import ./run_model { between }
-import ./svg_reader { Shape, number }
+import ./svg_reader { Shape }
+import ./text_reader { between, number }
 
 test "each part has its own symbol and value, and the first is next to the antenna" {
   first = Element { placement: each(Placement.all), part: Part { kind: :coil, value: 4.7e-9 } }

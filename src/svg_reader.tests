@@ -1,5 +1,6 @@
 // Reads a finished chart back, so that tests can judge what a viewer would show. It takes the
 // chart's place and size from the picture, and shares no code with what drew it.
+import ./text_reader { number }
 
 // Places are printed to a hundredth of a pixel, so a distance between them is good to this.
 pub const pixel_rounding = 0.02
@@ -20,8 +21,6 @@ pub data Shape {
 }
 
 pub data Picture { shapes: List<Shape> }
-
-pub fn number(text: Str) -> F64 { text.to_float() else panic("'{text}' isn't a number") }
 
 // Reads a place such as 465.00,460.00.
 pub fn point(text: Str) -> Point {

@@ -2,7 +2,8 @@
 import server/scenarios
 import ../main { with_tool }
 import ../numeral
-import ../run_model { SomeJob, SomeRewriting }
+import ../rewriting { SomeRewriting }
+import ../run_model { SomeJob }
 import ./inputs { Inputs, example_antenna_stock }
 
 test "a frequency keeps its twelfth digit, and a part's value keeps them all" with scenarios {
