@@ -47,7 +47,7 @@ test "limits get a trace for each combination, a circle of their own, and a plac
     > picture.only("worst", "matched").circle().radius
   expect key_of(svg)[4..6] == ["The band at the limits", "Worst reflection at the limits"]
   expect picture.shapes
-      .filter(shape => shape.is_in_panel and shape.group == "limits")
+      .filter(shape => shape.is_in_panel() and shape.group == "limits")
       .map(shape => shape.get("class"))
     == ["corner", "judged"]
 
@@ -63,13 +63,14 @@ fn key_of(svg: Str) -> List<Text> {
   svg_reader.read(svg).shapes.filter(shape => shape.get("x") == "56").map(shape => shape.text)
 }
 
-test "the panel has room for a pair and both warnings" {
+test "every block of the panel is inside the picture, with a pair and several warnings" {
   svg = chart_of("100.000000001 -0.25 0\n100.999999999 -0.25 0\n110 2 0")
   expect svg.contains("<polyline")
     and svg.contains("reaches past")
     and svg.contains("calibration.<")
-  tops = svg.split_text("translate(955,")[1..].map(rest => number(rest.cut(')').0))
-  expect tops.all(top => top + 21.0 <= F64(canvas.height))
+  corners = svg_reader.read(svg).shapes.filter_map(shape => shape.block)
+  expect not corners.is_empty()
+  expect corners.all(corner => corner.x == 955.0 and corner.y + 21.0 <= F64(canvas.height))
 }
 
 // Every number has as many digits as it can, so each paragraph takes as many lines as it ever does.
@@ -84,15 +85,6 @@ fn tallest_chart(tolerance: Str, span: Str?, others: Str) -> Text {
   )
 
   draw(found)
-}
-
-// Returns the baseline and the text of each line of the warnings.
-fn warning_lines(svg: Str) -> List<(F64, Text)> {
-  blocks = svg.split_text("translate(955,")[1..].filter(block => block.contains("class='warning'"))
-  blocks.map(block => {
-    (top, baseline) = (block.cut(')').0, between(block, " y='", "'"))
-    (number(top) + number(baseline), "{between(block, "y='{baseline}'>", "<")}")
-  })
 }
 
 test "four warnings are set apart, and stay inside the picture below the tallest panel" {
@@ -111,21 +103,22 @@ test "four warnings are set apart, and stay inside the picture below the tallest
   if tolerance.is_empty() and span is none { expect picture.shapes[0].get("height") == "920" }
 
   // The font is 15 pixels high, and its descenders reach 4 below the baseline.
-  lines = warning_lines(svg)
+  lines = picture.panel_lines("warning")
   expect lines.size == 3 + 2 + third_lines + 1
-  expect lines.all(((baseline, _)) => baseline + 4.0 <= number(picture.shapes[0].get("height")))
+  expect lines.all(line => line.baseline() + 4.0 <= number(picture.shapes[0].get("height")))
   for at in 1..lines.size {
-    step = lines[at].0 - lines[at - 1].0
-    expect if lines[at - 1].1.ends_with(".") { step >= 25.0 } else { 17.0 <= step <= 19.0 }
+    step = lines[at].baseline() - lines[at - 1].baseline()
+    expect if lines[at - 1].text.ends_with(".") { step >= 25.0 } else { 17.0 <= step <= 19.0 }
   }
 }
 
 test "with everyday numbers, the limits and four warnings fit in the usual picture" {
   svg = chart_of("0 1 0\n100.5 -0.25 0\n100.7 -0.25 0\n90 2 0", "39.5nH ±0.25nH, 27.5pF ±0.25pF")
-  lines = warning_lines(svg)
-  expect svg.contains(">Limits<") and lines.count(((_, text)) => text.ends_with(".")) == 4
-  expect svg_reader.read(svg).shapes[0].get("viewBox") == "0 0 1300 920"
-  expect lines.all(((baseline, _)) => baseline + 4.0 <= 920.0)
+  picture = svg_reader.read(svg)
+  lines = picture.panel_lines("warning")
+  expect svg.contains(">Limits<") and lines.count(line => line.text.ends_with(".")) == 4
+  expect picture.shapes[0].get("viewBox") == "0 0 1300 920"
+  expect lines.all(line => line.baseline() + 4.0 <= 920.0)
 }
 
 test "the panel gives the span and the count, below the band" {

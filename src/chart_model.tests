@@ -91,7 +91,7 @@ fn Chart.expect_labels(self) {
   expect labels.size == 24
   for label in labels {
     (load, anchor, reach) = if label.has_class("inside") {
-      place = svg_reader.point(between(label.get("transform"), "translate(", ")"))
+      place = label.translation()
       (Load { hertz: 1.0, resistance: number(label.text), reactance: 0.0 }, place, 0.0)
     } else {
       place = Point { x: number(label.get("x")), y: number(label.get("y")) }

@@ -33,7 +33,7 @@ fn drawn_chart() -> Picture {
 // Returns every line of the grid but the axis. Only the traces and the panel are in groups.
 fn grid_arcs(picture: Picture) -> List<Arc> {
   paths = picture.shapes.filter(shape => {
-    shape.tag == "path" and not shape.is_in_panel and shape.group is not "bare" | "matched"
+    shape.tag == "path" and not shape.is_in_panel() and shape.group is not "bare" | "matched"
   })
 
   (axis, others) = (paths.filter(is_axis), paths.filter(path => not is_axis(path)))

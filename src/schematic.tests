@@ -1,6 +1,6 @@
 import ./fixtures { in_series }
 import ./network { Placement }
-import ./svg_reader { Shape }
+import ./svg_reader { Picture }
 import ./text_reader { between, number }
 
 test "each part has its own symbol and value, and the first is next to the antenna" {
@@ -38,28 +38,34 @@ fn widest(text: Str) -> F64 {
   })
 }
 
+// One line of a part's label.
+data Line { text: Text, y: F64, font_size: F64 }
+
+fn Line.width(self) -> F64 { @font_size * widest(@text) }
+
+// A line with no size of its own has the style sheet's, which is 15.
+fn label_lines(picture: Picture, group: Str) -> List<Line> {
+  picture.shapes.filter(shape => shape.group == group and shape.has_class("value")).map(shape => {
+    style = shape.get("style")
+    font_size = if style.is_empty() { 15.0 } else { number(between(style, "font-size: ", "px")) }
+    Line { text: shape.text, y: number(shape.get("y")), font_size }
+  })
+}
+
 test "each tolerance is below its value, and neither label can reach the other" {
   long = "27.000000000000013 pF ±1.2345678901234567%"
   first = each("39 nH", "2.2 nH ±0.25 nH", "999.999 mH ±123.45 mH", long)
   second = each("1.8 pF ±2.5%", "500 fF ±100 fF", long)
   picture = svg_reader.read(draw(in_series("{first}, {second}")).text())
   for (group, expected) in [("part1", first), ("part2", second)] {
-    lines = picture.shapes.filter(shape => shape.group == group and shape.has_class("value"))
+    lines = label_lines(picture, group)
     expect lines.map(line => line.text).join(" ") == expected
-    expect lines.map(line => number(line.get("y"))) == [-39.0, -22.0][..lines.size]
+    expect lines.map(line => line.y) == [-39.0, -22.0][..lines.size]
     for line in lines {
-      size = number(between(line.get("style"), "font-size: ", "px"))
-      expect size * widest(line.text) < F64(second_x - first_x)
-      expect size == 15.0 or line.text.char_count() > 9
+      expect line.width() < F64(second_x - first_x)
+      expect line.font_size == 15.0 or line.text.char_count() > 9
     }
   }
-}
-
-// Returns how far a label reaches to each side of its part's center. The style sheet's size is 15.
-fn half_width(line: Shape) -> F64 {
-  style = line.get("style")
-  size = if style.is_empty() { 15.0 } else { number(between(style, "font-size: ", "px")) }
-  size * widest(line.text) / 2.0
 }
 
 // Checks that the labels give both parts in full, and are clear of each other and the antenna.
@@ -71,9 +77,9 @@ fn expect_clear_labels(first: Str, second: Str) {
     ("part1", first_x, pair.first.part),
     ("part2", second_x, pair.second.part),
   ] {
-    lines = picture.shapes.filter(shape => shape.group == group and shape.has_class("value"))
+    lines = label_lines(picture, group)
     expect lines.map(line => line.text).join(" ") == part.text()
-    reach = lines.map(half_width).max() else panic("there's a label")
+    reach = lines.map(line => line.width() / 2.0).max() else panic("there's a label")
     expect F64(center) - reach > taken_to
     taken_to = F64(center) + reach
   }

@@ -1,6 +1,6 @@
 // Reads a finished chart back, so that tests can judge what a viewer would show. It takes the
 // chart's place and size from the picture, and shares no code with what drew it.
-import ./text_reader { number }
+import ./text_reader { between, number }
 
 // Places are printed to a hundredth of a pixel, so a distance between them is good to this.
 pub const pixel_rounding = 0.02
@@ -11,13 +11,13 @@ pub fn Point.distance(self, other: Point) -> F64 { (@x - other.x).hypot(@y - oth
 
 pub data Circle { center: Point, radius: F64 }
 
-// One element of the SVG. The panel's are those inside a group that's been moved.
+// One element of the SVG.
 pub data Shape {
   tag: Text,
   attributes: Map<Text, Text>,
   text: Text,
   group: Text,
-  is_in_panel: Bool,
+  block: Point?,  // The corner of the panel's block that it's in, if it's in the panel.
 }
 
 pub data Picture { shapes: List<Shape> }
@@ -35,6 +35,12 @@ fn read_attributes(text: Str) -> Map<Text, Text> {
   found
 }
 
+// A block of the panel is an outermost group that's been moved.
+fn block_corner(groups: [Shape]) -> Point? {
+  moved = try groups.first_where(group => group.attributes.has("transform"))
+  moved.translation()
+}
+
 pub fn read(svg: Str) -> Picture {
   var shapes = List<Shape>(), groups = List<Shape>()
   for piece in svg.trim_prefix("<").split('<') {
@@ -48,7 +54,7 @@ pub fn read(svg: Str) -> Picture {
       attributes: read_attributes(attributes else ""),
       text,
       group: groups.last()?.get("class") else "",
-      is_in_panel: groups.any(group => group.attributes.has("transform")),
+      block: block_corner(groups),
     }
 
     if tag == "g" { groups.push(shape) } else { shapes.push(shape) }
@@ -61,6 +67,10 @@ pub fn Shape.get(self, name: Str) -> Text { @attributes.get(name) else "" }
 
 pub fn Shape.has_class(self, class: Str) -> Bool { @get("class").words().has(class) }
 
+pub fn Shape.is_in_panel(self) -> Bool { @block is not none }
+
+pub fn Shape.translation(self) -> Point { point(between(@get("transform"), "translate(", ")")) }
+
 pub fn Shape.circle(self) -> Circle {
   Circle {
     center: Point { x: number(@get("cx")), y: number(@get("cy")) },
@@ -70,7 +80,9 @@ pub fn Shape.circle(self) -> Circle {
 
 // Returns the shapes on the chart that have this class, and are in a group of that class.
 pub fn Picture.find_all(self, class: Str, group: Str = "") -> List<Shape> {
-  @shapes.filter(shape => not shape.is_in_panel and shape.group == group and shape.has_class(class))
+  @shapes.filter(
+    shape => not shape.is_in_panel() and shape.group == group and shape.has_class(class)
+  )
 }
 
 pub fn Picture.only(self, class: Str, group: Str = "") -> Shape {
@@ -94,11 +106,18 @@ pub fn Shape.points(self) -> List<Point> {
   found
 }
 
-// Returns the texts in the panel that have this class, from the top down.
+// Returns the lines of text in the panel that have this class, from the top down.
+pub fn Picture.panel_lines(self, class: Str) -> List<Shape> {
+  @shapes.filter(shape => shape.is_in_panel() and shape.tag == "text" and shape.has_class(class))
+}
+
 pub fn Picture.panel_texts(self, class: Str) -> List<Text> {
-  @shapes
-    .filter(shape => shape.is_in_panel and shape.tag == "text" and shape.has_class(class))
-    .map(shape => shape.text)
+  @panel_lines(class).map(line => line.text)
+}
+
+// Returns how far down the picture a line is, if it's directly in a block of the panel.
+pub fn Shape.baseline(self) -> F64 {
+  (@block else panic("'{@text}' isn't in the panel")).y + number(@get("y"))
 }
 
 // Less than half of a circle. The angles are in radians, clockwise on the screen.
