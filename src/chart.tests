@@ -1,7 +1,6 @@
 import ./fixtures { study_of }
 import ./svg_reader
 import ./text_reader { between, number }
-import ./units
 
 fn chart_of(measurements: Str, stock_list: Str = "39nH, 27pF", span: Str? = none) -> Text {
   draw(study_of(measurements, "100-101MHz", span, stock_list))
@@ -178,80 +177,4 @@ test "a chart has finite numbers at the ends of every range" {
   )
   expect are_tags_balanced(svg)
   expect not svg.lower_ascii().contains("nan") and not svg.lower_ascii().contains("inf")
-}
-
-// Works out the warning in whole steps, which `name` prints as frequencies.
-fn coarse_warning(steps: [Int], low: Int, high: Int, name: fn(Int) -> Text) -> Text? {
-  count = Set.of(steps.filter(step => low <= step <= high)).size
-  if low < high and count < 5 {
-    subject = if count == 1 { "1 frequency was" } else { "{count} frequencies were" }
-    return "Only {subject} measured in the band, so sweep it more finely."
-  }
-
-  // This tries each stretch of the band, the longest first and then the lowest.
-  for length in reverse (high - low) / 3 + 1..=high - low {
-    for from in low..=high - length {
-      to = from + length
-      is_swept = steps.any(step => step <= from) and steps.any(step => step >= to)
-      if is_swept and not steps.any(step => from < step < to) {
-        return "Nothing was measured between {name(from)} and {name(to)}, so sweep the band more finely."
-      }
-    }
-  }
-
-  none
-}
-
-// A step is a megahertz, or a size that floats can't hold exactly, or just the twelfth digit.
-const step_scales = [(100, 6), (1, -1), (868_000_000_000, -3), (999_999_999_970, -29)]
-
-// Checks the report and the panel for a sweep, a band and a span that are given in steps.
-fn expect_coarse_warning(steps: [Int], low: Int, high: Int, span: (Int, Int)?) {
-  (first, exponent) = each(step_scales)
-  found = study_of(
-    "0 1 0\n" + steps.map(step => "{first + step}e{exponent} -0.25 0\n").join(""),
-    band_at(first + low, first + high, exponent),
-    span.map(((from, to)) => band_at(first + from, first + to, exponent)),
-    stock_list: each("39nH, 27pF", "1000mH"),
-    option_line: "# Hz RI",
-  )
-
-  expected = coarse_warning(steps, low, high, step => {
-    units.format(F64.from_decimal(first + step, exponent), "Hz")
-  })
-
-  warnings = found.report().lines().filter_map(line => line.strip_prefix("Warning: "))
-  is_past = steps.all(step => step > low) or steps.all(step => step < high)
-  expect warnings[if is_past { 1 } else { 0 }..].join(" ")
-    == "{expected else ""} Skipped 1 measurement at 0 Hz.".trim()
-  expect svg_reader.read(draw(found)).panel_texts("warning").join(" ") == warnings.join(" ")
-}
-
-// A low edge can't be written with a negative exponent.
-fn band_at(low: Int, high: Int, exponent: Int) -> Text {
-  "{F64.from_decimal(low, exponent).without_exponent()}-{high}e{exponent}Hz"
-}
-
-// There are few frequencies to choose from, so that they repeat, and fall on the band's edges.
-test "the panel and the report warn of exactly the thinly measured bands" (
-  steps: [u8],
-  edges: (u8, u8),
-) {
-  (low, high) = (6 - Int(edges.0) % 5, 6 + Int(edges.1) % 5)
-  expect_coarse_warning([0, 6, 12] + steps.map(step => 1 + Int(step) % 11), low, high, none)
-}
-
-// The strides are short or long, so that gaps often tie, or take exactly a third of the band.
-test "the panel and the report name the longest gap, if it's over a third of the band" (
-  strides: [u8; 6],
-  edges: (u8, u8),
-  span: (u8, u8)?,
-) {
-  var steps: List<Int> = [3]
-  for stride in strides { steps.push(steps[steps.size - 1] + [1, 1, 2, 4][stride % 4]) }
-
-  // An edge may be past the sweep, on a measurement or inside a gap.
-  (low, high) = (Int(edges.0) % 6, steps[6] + 2 - Int(edges.1) % 5)
-  shown = span.map(((from, length)) => (Int(from) % 20, Int(from) % 20 + length % 10))
-  expect_coarse_warning(steps.reversed(), low, high, shown)
 }

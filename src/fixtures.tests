@@ -26,3 +26,6 @@ pub fn in_series(stock_list: Str) -> Pair {
     else panic("there are two parts")
   Pair { first, second }
 }
+
+// This is measured five times from 100 to 110 MHz, with a gap, and once far out on each side.
+pub const uneven = "10 0 0\n100 0 0\n101 0 0\n102 0 0\n106 0 0\n110 0 0\n900 0 0"

@@ -5,6 +5,7 @@ import ./arc_picture { badge }
 import ./schematic
 import ./study { Study, Worst }
 import ./units
+import ./warnings
 
 const left = 955
 const top = 50
@@ -134,6 +135,6 @@ pub fn draw(found: Study) -> (List<Html>, Int) {
   column.add_gap()
   column.add_key(found)
   column.add_gap()
-  for warning in found.warnings() { column.add_warning(warning) }
+  for warning in warnings.of(found) { column.add_warning(warning) }
   (take column.blocks, column.bottom)
 }

@@ -5,6 +5,7 @@ import ./network { Corner, Element, Pair }
 import ./stock { Limit, Part }
 import ./sweep { Sample, Sweep }
 import ./units { Quantity }
+import ./warnings
 
 pub type Study {
   pub readonly measured: Sweep,  // The whole file, whatever the span.
@@ -239,82 +240,6 @@ pub fn Study.advice(self) -> Text {
   }
 }
 
-// A band that was measured at fewer frequencies than this may be much worse between them.
-const enough_frequencies = 5
-
-// Returns the different frequencies that were measured in the band, stopping once there are enough.
-fn Study.first_frequencies(self) -> List<Quantity> {
-  claim result.all_distinct(hertz => hertz)
-  claim every hertz in result {
-    @band.low <= hertz <= @band.high and any sample in @measured.samples { sample.hertz == hertz }
-  }
-
-  // A list of fewer than five leaves none out.
-  claim result.size >= 5 or every sample in @measured.samples {
-    if @band.low <= sample.hertz <= @band.high { result.has(sample.hertz) }
-  }
-
-  var found = List<Quantity>()
-  for at, sample in @in_band {
-    invariant every earlier in @in_band[..at] { found.has(earlier.hertz) }
-
-    found.push_unique(sample.hertz)
-    if found.size == enough_frequencies { break }
-  }
-
-  found
-}
-
-// Returns the reasons to doubt the result.
-pub fn Study.warnings(self) -> List<Text> {
-  spec different = @first_frequencies().size
-
-  // A band that has any width is never judged on fewer than five frequencies without a warning.
-  claim if @band.low < @band.high and different < 5 {
-    result.has(
-      "Only {different.with_noun("frequency was", "frequencies were")} measured in the band, so sweep it more finely."
-    )
-  }
-
-  // With five or more, a gap that takes over a third of the band is named.
-  claim if different >= 5 and @band.long_gap(@measured) is some(Band { low, high }) {
-    result.has(
-      "Nothing was measured between {units.format(low, "Hz")} and {units.format(high, "Hz")}, so sweep the band more finely."
-    )
-  }
-
-  var found = List<Text>()
-  swept = spanning(@measured.samples)
-  if @band.low < swept.low or @band.high > swept.high {
-    found.push("The band reaches past the sweep, so only {spanning(@in_band)} was judged.")
-  }
-
-  active = @measured.samples.count(sample => {
-    not @is_left_out(sample) and sample.reflection.magnitude() > 1.0 + matching.rounding
-  })
-
-  if active > 0 {
-    count = active.with_noun("measurement", "measurements")
-    found.push("The reflection is above 1 in {count}, so check the calibration.")
-  }
-
-  frequencies = @first_frequencies().size
-  if @band.low < @band.high and frequencies < enough_frequencies {
-    count = frequencies.with_noun("frequency was", "frequencies were")
-    found.push("Only {count} measured in the band, so sweep it more finely.")
-  } else if @band.long_gap(@measured) is some(gap) {
-    (low, high) = (units.format(gap.low, "Hz"), units.format(gap.high, "Hz"))
-    found.push("Nothing was measured between {low} and {high}, so sweep the band more finely.")
-  }
-
-  if @measured.skipped_at_zero > 0 {
-    count = @measured.skipped_at_zero.with_noun("measurement", "measurements")
-    found.push("Skipped {count} at 0 Hz.")
-  }
-
-  found
-}
-
 pub fn Study.report(self) -> Text {
   spec head = "Band:    {@band_text()}\n{@span_line()}Bare:    {@worst(none)}\n"
 
@@ -325,10 +250,10 @@ pub fn Study.report(self) -> Text {
   }
 
   // The report ends with all the warnings, each on its own line.
-  claim result.ends_with(@warnings().map(warning => "\nWarning: {warning}").join(""))
+  claim result.ends_with(warnings.of(self).map(warning => "\nWarning: {warning}").join(""))
 
   var text = "Band:    {@band_text()}\n{@span_line()}Bare:    {@worst(none)}\n"
   if @pair() is some(pair) { text.add("Matched: {@worst(pair)}\n{@limits_line(pair)}") }
   text.add(@advice())
-  text + @warnings().map(warning => "\nWarning: {warning}").join("")
+  text + warnings.of(self).map(warning => "\nWarning: {warning}").join("")
 }
