@@ -4,6 +4,7 @@ import ./arc_picture
 import ./canvas { width }
 import ./grid_picture
 import ./panel
+import ./report
 import ./study { Study }
 import ./sweep_picture
 
@@ -32,7 +33,7 @@ pub fn draw(found: Study) -> Text {
   picture: Html = """
     <svg xmlns="http://www.w3.org/2000/svg" width="{width}" height="{height}" viewBox="0 0 {width} {height}">
     <title>Smith chart for {found.band.text()}</title>
-    <desc>{found.report()}</desc>
+    <desc>{report.of(found)}</desc>
     {style}
     <rect class="paper" width="{width}" height="{height}"/>
     {grid_picture.draw(found.measured.reference_ohms)}

@@ -5,6 +5,7 @@ import system
 import ./band { Band, spanning }
 import ./chart
 import ./line_error { LineError }
+import ./report
 import ./stock { Part }
 import ./study { Study }
 import ./sweep { Sweep }
@@ -80,7 +81,7 @@ fn run(options: Options) {
   }
 
   claim before io.print_error(text) {
-    last Study.of returned some(found) and text == found.report()
+    last Study.of returned some(found) and text == report.of(found)
   }
 
   claim if succeeds { io.print_error called }
@@ -117,7 +118,7 @@ fn run(options: Options) {
     fail Failure.write_failed("{e}")
   }
 
-  io.print_error(found.report())
+  io.print_error(report.of(found))
 }
 
 // Prints the message on standard error, with any control characters escaped, and returns the code.

@@ -6,6 +6,7 @@ import ./schematic
 import ./study { Study, Worst }
 import ./units
 import ./warnings
+import ./wording
 
 const left = 955
 const top = 50
@@ -75,9 +76,9 @@ fn Column.add_row(
 fn Column.add_figures(edit self, columns: [Figures]) {
   @add_row("strong", "Worst in band", columns, (heading, _) => heading)
   @add(6, "<path class='major' d='M0,-2 h320'/>")
-  @add_row("plain", "Reflection", columns, (_, worst) => worst.reflection_text())
-  @add_row("plain", "SWR", columns, (_, worst) => worst.swr_text())
-  @add_row("plain", "Return loss", columns, (_, worst) => worst.return_loss_text())
+  @add_row("plain", "Reflection", columns, (_, worst) => wording.reflection(worst))
+  @add_row("plain", "SWR", columns, (_, worst) => wording.swr(worst))
+  @add_row("plain", "Return loss", columns, (_, worst) => wording.return_loss(worst))
 }
 
 fn Column.add_key_entry(edit self, class: Str, swatch: Html, meaning: Str) {
@@ -117,10 +118,11 @@ fn Column.add_key(edit self, found: Study) {
 pub fn draw(found: Study) -> (List<Html>, Int) {
   var column = Column {}
   column.add(36, "<text class='title' y='22'>Antenna match</text>")
-  column.add_paragraph("quiet", found.band_text())
-  if found.span_text() is some(text) {
+  column.add_paragraph("quiet", wording.band(found))
+  if found.left_out() is some(left_out) {
     // The count gets its own line, or it could wrap as "4 measurements left".
-    column.add_paragraph("quiet", "Span: {text.replace(", ", ",\n")}")
+    column.add_paragraph("quiet", "Span: {left_out.span},")
+    column.add_paragraph("quiet", wording.count_left_out(left_out))
   }
 
   column.add_paragraph(
@@ -128,7 +130,7 @@ pub fn draw(found: Study) -> (List<Html>, Int) {
     "The grid is in ohms, centered on {units.format(found.measured.reference_ohms, "Ω")}.",
   )
   column.add_gap()
-  column.add_paragraph("strong", found.advice())
+  column.add_paragraph("strong", wording.advice(found))
   column.add_gap()
   if found.pair() is some(pair) { column.add(schematic.height(pair), schematic.draw(pair)) }
   column.add_figures(figures_of(found))

@@ -1,11 +1,10 @@
-// The result of one run, in the words that the report and the chart share.
+// The result of one run: what was measured, the pair that was chosen, and how well it does.
 import ./band { Band, spanning }
 import ./matching { Verdict }
-import ./network { Corner, Element, Pair }
-import ./stock { Limit, Part }
+import ./network { Corner, Pair }
+import ./stock { Part }
 import ./sweep { Sample, Sweep }
 import ./units { Quantity }
-import ./warnings
 
 pub type Study {
   pub readonly measured: Sweep,  // The whole file, whatever the span.
@@ -81,6 +80,16 @@ pub fn Study.is_left_out(self, sample: Sample) -> Bool {
   @span is some(span) and not span.has(sample.hertz) and not @band.has(sample.hertz)
 }
 
+// A span, and how many measurements it leaves out.
+pub data LeftOut { span: Band, count: Size }
+
+// Returns none if nothing was left out.
+pub fn Study.left_out(self) -> LeftOut? {
+  span = try @span
+  count = @measured.samples.count(sample => @is_left_out(sample))
+  if count == 0 { none } else { LeftOut { span, count } }
+}
+
 pub fn Study.pair(self) -> Pair? {
   if @verdict is :fit(pair) { pair } else { none }
 }
@@ -146,114 +155,4 @@ pub fn Study.judged(self, pair: Pair) -> Judged {
 // Returns the offered pair, unless both its parts are exact.
 pub fn Study.inexact_pair(self) -> Pair? {
   if @pair() is some(pair) and not pair.is_exact() { pair } else { none }
-}
-
-pub fn Worst.reflection_text(self) -> Text { @reflection.to_fixed(3) }
-
-pub fn Worst.swr_text(self) -> Text {
-  if matching.is_total(@reflection) { return "∞" }
-  ((1.0 + @reflection) / (1.0 - @reflection)).to_fixed(2)
-}
-
-pub fn Worst.return_loss_text(self) -> Text {
-  if @reflection == 0.0 { return "∞ dB" }
-  decibels = (-20.0 * @reflection.log10()).round_to(1)
-  if decibels == 0.0 { "0.0 dB" } else { "{decibels.to_fixed(1)} dB" }  // Never -0.0.
-}
-
-pub Worst is Shown {
-  fn text(self) -> Text {
-    claim result.starts_with(
-      "worst reflection {@reflection.to_fixed(3)} at {units.format(@hertz, "Hz")} ("
-    )
-
-    "worst reflection {@reflection_text()} at {units.format(@hertz, "Hz")}"
-      + " (SWR {@swr_text()}, return loss {@return_loss_text()})"
-  }
-}
-
-fn limit_name(part: Part, limit: Limit) -> Str {
-  if part.is_exact() { "exact" } else { limit.name }
-}
-
-fn Study.limits_line(self, pair: Pair) -> Text {
-  spec judged = @judged(pair)
-  spec first = if pair.first.part.tolerance is none { "exact" } else { judged.corner.first.name }
-  spec second = if pair.second.part.tolerance is none { "exact" } else { judged.corner.second.name }
-
-  claim if pair.first.part.tolerance is none and pair.second.part.tolerance is none {
-    result == ""
-  } else {
-    result == "Limits:  {judged.worst}, part 1 {first}, part 2 {second}\n"
-  }
-
-  if pair.is_exact() { return "" }
-  Judged { worst, corner } = @judged(pair)
-  "Limits:  {worst}, part 1 {limit_name(pair.first.part, corner.first)},"
-    + " part 2 {limit_name(pair.second.part, corner.second)}\n"
-}
-
-pub fn describe(element: Element) -> Text { "{element.part} in {element.placement.name}" }
-
-pub fn Study.band_text(self) -> Text {
-  "{@band}, {@in_band.size.with_noun("measurement", "measurements")}"
-}
-
-// Returns none if nothing was left out.
-pub fn Study.span_text(self) -> Text? {
-  span = try @span
-  count = @measured.samples.count(sample => @is_left_out(sample))
-  if count == 0 { return none }
-  "{span}, {count.with_noun("measurement", "measurements")} left out"
-}
-
-fn Study.span_line(self) -> Text {
-  spec count = @measured.samples.count(sample => @is_left_out(sample))
-
-  claim if count == 0 {
-    result == ""
-  } else {
-    @span is some(span)
-      and result == "Span:    {span}, {count.with_noun("measurement", "measurements")} left out\n"
-  }
-
-  if @span_text() is some(text) { "Span:    {text}\n" } else { "" }
-}
-
-pub fn Study.advice(self) -> Text {
-  claim if @pair() is some(Pair { first, second }) {
-    result
-      == "From the antenna, fit {first.part} in {first.placement.name},"
-        + " then {second.part} in {second.placement.name}."
-  } else {
-    result.starts_with("No pair ")
-  }
-
-  match @verdict {
-    :fit(Pair { first, second }) =>
-      "From the antenna, fit {describe(first)}, then {describe(second)}."
-    :nothing_helps =>
-      "No pair in stock lowers the worst reflection by more than {matching.min_improvement}."
-    :only_if_exact => "No pair in stock is sure to help, though one would with exact parts."
-    :total_reflection =>
-      "No pair can help, since the antenna reflects all its power somewhere in the band."
-  }
-}
-
-pub fn Study.report(self) -> Text {
-  spec head = "Band:    {@band_text()}\n{@span_line()}Bare:    {@worst(none)}\n"
-
-  claim if @pair() is some(pair) {
-    result.starts_with("{head}Matched: {@worst(pair)}\n{@limits_line(pair)}{@advice()}")
-  } else {
-    result.starts_with("{head}{@advice()}")
-  }
-
-  // The report ends with all the warnings, each on its own line.
-  claim result.ends_with(warnings.of(self).map(warning => "\nWarning: {warning}").join(""))
-
-  var text = "Band:    {@band_text()}\n{@span_line()}Bare:    {@worst(none)}\n"
-  if @pair() is some(pair) { text.add("Matched: {@worst(pair)}\n{@limits_line(pair)}") }
-  text.add(@advice())
-  text + warnings.of(self).map(warning => "\nWarning: {warning}").join("")
 }

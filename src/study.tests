@@ -1,4 +1,6 @@
 import ./fixtures { study_of, uneven }
+import ./warnings
+import ./wording
 
 test "the arcs' frequency depends only on the measurements in the band" {
   expect study_of(uneven, each("100-110MHz", "11-110MHz", "100-899MHz")).middle_sample().hertz
@@ -8,28 +10,12 @@ test "the arcs' frequency depends only on the measurements in the band" {
 test "each measurement of a repeated frequency counts" {
   found = study_of(each("100 0.1 0\n100 0.4 0", "100 0.4 0\n100 0.1 0"), "100-100MHz")
   expect found.worst(none) == Worst { reflection: 0.4, hertz: 100e6 }
-  expect found.band_text() == "100 MHz - 100 MHz, 2 measurements"
+  expect wording.band(found) == "100 MHz - 100 MHz, 2 measurements"
 }
 
 test "only a reflection within 1e-12 of 1 counts as total" {
   expect study_of("100 0.9999999999995 0", "100-100MHz").verdict == :total_reflection
   expect study_of("100 0.999999999998 0", "100-100MHz").verdict == :nothing_helps
-}
-
-test "a span leaves out what's beyond its edges, and the report says how many" {
-  (span, line) = each(
-    ("10-899.999MHz", "Span:    10 MHz - 899.999 MHz, 1 measurement left out"),
-    ("10.001-900MHz", "Span:    10.001 MHz - 900 MHz, 1 measurement left out"),
-    ("0.1-0.11GHz", "Span:    100 MHz - 110 MHz, 2 measurements left out"),
-  )
-
-  without = study_of(uneven, "100-110MHz").report()
-  expect study_of(uneven, "100-110MHz", span).report() == without.replace("Bare:", "{line}\nBare:")
-}
-
-test "a span that leaves nothing out isn't mentioned" {
-  expect study_of(uneven, "100-110MHz", each("10-900MHz", "1Hz-6GHz")).report()
-    == study_of(uneven, "100-110MHz").report()
 }
 
 test "a span that cuts into the band, or misses it, can't hide the band's worst measurement" {
@@ -38,6 +24,6 @@ test "a span that cuts into the band, or misses it, can't hide the band's worst 
   without = study_of(measurements, "100-102MHz")
   expect found.verdict == :total_reflection
   expect found.worst(none) == Worst { reflection: 1.01, hertz: 102e6 }
-  expect found.band_text() == without.band_text() and warnings.of(found) == warnings.of(without)
-  expect (found.span_text() else "").ends_with(", 2 measurements left out")
+  expect wording.band(found) == wording.band(without) and warnings.of(found) == warnings.of(without)
+  expect found.left_out()?.count == 2
 }

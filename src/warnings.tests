@@ -1,6 +1,8 @@
 import ./chart
 import ./fixtures { study_of, uneven }
+import ./report
 import ./svg_reader
+import ./wording
 
 fn gap_warning(low: Int, high: Int) -> Text {
   "Nothing was measured between {low} MHz and {high} MHz, so sweep the band more finely."
@@ -30,7 +32,7 @@ test "the whole file decides whether the band reaches past the sweep" {
 test "a reflection above 1 outside the band is warned of, and a pair is still offered" {
   found = study_of("90 1.001 0\n100 -0.25 0\n110 0 -2", "100-100MHz")
   expect found.pair() is not none
-  expect found.report().lines()[4..]
+  expect report.of(found).lines()[4..]
     == ["Warning: The reflection is above 1 in 2 measurements, so check the calibration."]
 }
 
@@ -58,7 +60,7 @@ test "a band with fewer than five frequencies is warned of, unless it has no wid
 
 test "a repeated frequency doesn't make up for a thinly measured band" {
   found = study_of("100 0 0\n101 0 0\n1e2 0.1 0\n101 0 0\n100.0 0 0\n101 0 0", "100-101MHz")
-  expect found.band_text() == "100 MHz - 101 MHz, 6 measurements"
+  expect wording.band(found) == "100 MHz - 101 MHz, 6 measurements"
   expect of(found) == ["Only 2 frequencies were measured in the band, so sweep it more finely."]
 }
 
@@ -75,7 +77,7 @@ test "a gap is compared with the band exactly, however far apart the edges are" 
 
 test "a repeated frequency is left out each time, and one at 0 Hz is only skipped" {
   found = study_of("0 1 0\n10 0 0\n{uneven}", "100-110MHz", "100-900MHz")
-  expect found.span_text() == "100 MHz - 900 MHz, 2 measurements left out"
+  expect report.of(found).lines()[1] == "Span:    100 MHz - 900 MHz, 2 measurements left out"
   expect of(found) == [gap_warning(102, 106), "Skipped 1 measurement at 0 Hz."]
 }
 
@@ -119,7 +121,7 @@ fn expect_coarse_warning(steps: [Int], low: Int, high: Int, span: (Int, Int)?) {
     units.format(F64.from_decimal(first + step, exponent), "Hz")
   })
 
-  warnings = found.report().lines().filter_map(line => line.strip_prefix("Warning: "))
+  warnings = report.of(found).lines().filter_map(line => line.strip_prefix("Warning: "))
   is_past = steps.all(step => step > low) or steps.all(step => step < high)
   expect warnings[if is_past { 1 } else { 0 }..].join(" ")
     == "{expected else ""} Skipped 1 measurement at 0 Hz.".trim()
