@@ -1,7 +1,9 @@
-// Decimal numbers that keep every digit, for tolerances and the limits that they give.
+// Decimal numbers that keep every digit, for arithmetic and comparisons that a float would round.
+// They give a part's limits, the length of a gap, and whether a value needs a prefix.
 import big { Nat }
 import system
 import ./units { Quantity }
+import ./written_number { WrittenNumber }
 
 // This stands for `digits` times ten to the `exponent`, so it's never negative.
 pub type Numeral { digits: Nat, exponent: Int }
@@ -9,16 +11,14 @@ pub type Numeral { digits: Nat, exponent: Int }
 // Returns none for a negative number, and for one that's too large or too small for a float. The
 // exponent of one of those could ask for any number of zeros.
 pub fn Numeral.read(number: Str) -> Numeral? {
-  if units.is_exactly_zero(number) { return Numeral { digits: Nat.zero(), exponent: 0 } }
-  if (try number.to_float()) <= 0.0 { return none }
+  written = try WrittenNumber.read(number)
+  if written.is_zero() { return Numeral { digits: Nat.zero(), exponent: 0 } }
+  if (try written.nearest_float()) == 0.0 { return none }
 
-  lower = number.lower_ascii()
-  (mantissa, exponent) = lower.trim_prefix("+").cut('e')
-  (whole, after_point) = mantissa.cut('.')
-  fraction = after_point else ""
+  (digits, exponent) = written.decimal_digits()
   Numeral {
-    digits: try Nat.parse_decimal("{whole}{fraction}", system.no_limit),
-    exponent: (try (exponent else "0").to_int()) - fraction.size,
+    digits: Nat.parse_decimal(digits, system.no_limit) else panic("they're digits"),
+    exponent,
   }
 }
 

@@ -1,4 +1,5 @@
 // Reads and prints quantities that have an SI prefix, such as 4.7 nH and 868 MHz.
+import ./written_number { WrittenNumber }
 
 // A frequency, a resistance or a part's value, in its base unit. The range is far wider than any
 // real circuit needs, and keeps products of a few of these from overflowing.
@@ -7,13 +8,7 @@ pub type Quantity = F64 where 1e-18 <= it <= 1e18
 // Reads `number` times ten to the `power`. The power is applied before the number is rounded to a
 // float, so that 0.868 GHz and 868 MHz are equal, and a band's edge can't miss its measurement.
 pub fn parse_scaled(number: Str, power: i8) -> Quantity? {
-  (mantissa, exponent) = try split_exponent(number)
-  Quantity.of(try "{mantissa}e{Int(exponent) + power}".to_float())
-}
-
-fn split_exponent(number: Str) -> (Str, i32)? {
-  at = number.find_in(ascii_set("eE")) else return (number, 0)
-  (number[..at], try i32.of(try number[at + 1..].to_int()))
+  Quantity.of(try WrittenNumber.read(number)?.nearest_float(power))
 }
 
 // Any more digits than these are taken to be a script's rounding, as in 950.0000000000001.
@@ -22,22 +17,11 @@ const frequency_digits = 12
 // Reads as `parse_scaled` does, but to the nearest 12 significant digits. It rounds what's written,
 // since a float could already have moved a number across the halfway point, or out of range.
 pub fn parse_frequency(number: Str, power: i8) -> Quantity? {
-  (mantissa, exponent) = try split_exponent(number)
-  (whole, after_point) = mantissa.trim_prefix("+").cut('.')
-  digits = "{whole}{after_point else ""}"
-  if not digits.bytes.all(byte => byte.is_digit()) { return none }
-
-  start = digits.skip(0, "0")
-  end = min(start + frequency_digits, digits.size)
-  carry = if digits.get(end) is some('5'..='9') { 1 } else { 0 }
-  rounded = (try digits[start..end].parse_digits(10)) + carry
-  Quantity.of(F64.from_decimal(rounded, Int(exponent) + power + whole.size - end))
+  Quantity.of(try WrittenNumber.read(number)?.rounded_float(power, frequency_digits))
 }
 
-// Goes by the digits, since a number such as 1e-999 rounds to zero without being zero.
 pub fn is_exactly_zero(number: Str) -> Bool {
-  lower = number.lower_ascii()
-  number.to_float() is not none and not lower.cut('e').0.bytes.any(byte => byte is '1'..='9')
+  WrittenNumber.read(number) is some(written) and written.is_zero()
 }
 
 // Splits text such as "4.7 nH" into its number and the unit after it. Either may be empty.

@@ -32,6 +32,10 @@ test "a frequency is rounded to 12 digits before its range is checked" {
 test "a short frequency is read or refused as any other number is" (picks: [u8; 6], size: u8) {
   number = picks[..size % 7].map(pick => "0015.+-eE_ "[pick % 11..pick % 11 + 1]).join("")
   expect parse_frequency(number, 3) == parse_scaled(number, 3)
+
+  // Those two share a reader, so this asks the standard library's.
+  expected = if number.to_float() is some(float) { Quantity.of(float) } else { none }
+  expect parse_frequency(number, 0) == expected
 }
 
 expect split_unit(" 4.7 nH ") == ("4.7", "nH")
