@@ -22,7 +22,7 @@ pub type Verdict =
 
 // Returns the magnitude of the reflection, with the pair fitted or with none. Dividing by zero
 // gives NaN, which would drop out of a comparison unnoticed, so here it counts as infinite.
-pub fn mismatch(pair: Pair?, sample: Sample, reference_ohms: Quantity) -> F64 {
+pub fn reflection_at(pair: Pair?, sample: Sample, reference_ohms: Quantity) -> F64 {
   spec seen = network.seen_reflection(pair, sample, reference_ohms).magnitude()
 
   claim result >= 0.0
@@ -32,20 +32,21 @@ pub fn mismatch(pair: Pair?, sample: Sample, reference_ohms: Quantity) -> F64 {
   if magnitude >= 0.0 { magnitude } else { F64.infinity() }
 }
 
-// Returns the position of the sample with the largest mismatch.
+// Returns the position of the sample with the largest reflection.
 pub fn find_worst(pair: Pair?, samples: [Sample], ohms: Quantity) -> Size {
   require not samples.is_empty()
 
   claim result < samples.size
   claim every sample in samples {
-    mismatch(pair, sample, ohms) <= mismatch(pair, samples[result], ohms)
+    reflection_at(pair, sample, ohms) <= reflection_at(pair, samples[result], ohms)
   }
 
-  var worst = 0, largest = mismatch(pair, samples[0], ohms)
+  var worst = 0, largest = reflection_at(pair, samples[0], ohms)
   for at, sample in samples {
-    invariant 0 <= worst < samples.size and identical(largest, mismatch(pair, samples[worst], ohms))
+    invariant 0 <= worst < samples.size
+      and identical(largest, reflection_at(pair, samples[worst], ohms))
 
-    here = mismatch(pair, sample, ohms)
+    here = reflection_at(pair, sample, ohms)
     if here > largest {
       worst = at
       largest = here
@@ -56,21 +57,21 @@ pub fn find_worst(pair: Pair?, samples: [Sample], ohms: Quantity) -> Size {
 }
 
 // The worst reflection at the marked values, or that of the bare antenna.
-pub fn worst_mismatch(pair: Pair?, samples: [Sample], ohms: Quantity) -> F64 {
+pub fn worst_reflection(pair: Pair?, samples: [Sample], ohms: Quantity) -> F64 {
   require not samples.is_empty()
 
   claim result >= 0.0
-  claim every sample in samples { mismatch(pair, sample, ohms) <= result }
-  claim any sample in samples { mismatch(pair, sample, ohms) == result }
+  claim every sample in samples { reflection_at(pair, sample, ohms) <= result }
+  claim any sample in samples { reflection_at(pair, sample, ohms) == result }
 
-  mismatch(pair, samples[find_worst(pair, samples, ohms)], ohms)
+  reflection_at(pair, samples[find_worst(pair, samples, ohms)], ohms)
 }
 
 // A corner of a pair's tolerances, and the position of a sample.
 pub data Trial { corner: Corner, at: Size }
 
 // This takes the elements apart, since making a pair of them would copy their tolerances.
-inline fn Trial.mismatch(
+inline fn Trial.reflection(
   self,
   first: Element,
   second: Element,
@@ -79,14 +80,14 @@ inline fn Trial.mismatch(
 ) -> F64 {
   require @at < samples.size
 
-  claim result <= judged_mismatch(Pair { first, second }, samples, ohms)
+  claim result <= judged_reflection(Pair { first, second }, samples, ohms)
 
   exact = Pair { first: first.at(@corner.first), second: second.at(@corner.second) }
   prove identical(exact, Pair { first, second }.at(@corner))
-  mismatch(exact, samples[@at], ohms)
+  reflection_at(exact, samples[@at], ohms)
 }
 
-// Returns the trial with the largest mismatch. If the samples are in order, a tie goes to the
+// Returns the trial with the largest reflection. If the samples are in order, a tie goes to the
 // lowest frequency, and then to the first corner.
 pub fn worst_trial(pair: Pair, samples: [Sample], ohms: Quantity) -> Trial {
   require not samples.is_empty()
@@ -94,25 +95,25 @@ pub fn worst_trial(pair: Pair, samples: [Sample], ohms: Quantity) -> Trial {
   claim result.at < samples.size
   claim every corner: Corner {
     every sample in samples {
-      mismatch(pair.at(corner), sample, ohms)
-        <= mismatch(pair.at(result.corner), samples[result.at], ohms)
+      reflection_at(pair.at(corner), sample, ohms)
+        <= reflection_at(pair.at(result.corner), samples[result.at], ohms)
     }
   }
 
   var worst = Trial { corner: corners[0], at: 0 }
-  var largest = mismatch(pair.at(corners[0]), samples[0], ohms)
+  var largest = reflection_at(pair.at(corners[0]), samples[0], ohms)
   for done, corner in corners {
     invariant worst.at < samples.size
-      and identical(largest, mismatch(pair.at(worst.corner), samples[worst.at], ohms))
+      and identical(largest, reflection_at(pair.at(worst.corner), samples[worst.at], ohms))
     invariant every tried in corners[..done] {
       if pair.has_corner(tried) {
-        every sample in samples { mismatch(pair.at(tried), sample, ohms) <= largest }
+        every sample in samples { reflection_at(pair.at(tried), sample, ohms) <= largest }
       }
     }
 
     if not pair.has_corner(corner) { continue }
     at = find_worst(pair.at(corner), samples, ohms)
-    here = mismatch(pair.at(corner), samples[at], ohms)
+    here = reflection_at(pair.at(corner), samples[at], ohms)
     if here > largest or (here == largest and samples[at].hertz < samples[worst.at].hertz) {
       worst = Trial { corner, at }
       largest = here
@@ -123,21 +124,21 @@ pub fn worst_trial(pair: Pair, samples: [Sample], ohms: Quantity) -> Trial {
 }
 
 // What a pair is judged by, which is its worst reflection with each part at either limit.
-pub fn judged_mismatch(pair: Pair, samples: [Sample], ohms: Quantity) -> F64 {
+pub fn judged_reflection(pair: Pair, samples: [Sample], ohms: Quantity) -> F64 {
   require not samples.is_empty()
 
   claim result >= 0.0
   claim every corner: Corner {
-    every sample in samples { mismatch(pair.at(corner), sample, ohms) <= result }
+    every sample in samples { reflection_at(pair.at(corner), sample, ohms) <= result }
   }
 
-  claim if pair.is_exact() { result == worst_mismatch(pair, samples, ohms) }
+  claim if pair.is_exact() { result == worst_reflection(pair, samples, ohms) }
   claim any corner: Corner {
-    any sample in samples { mismatch(pair.at(corner), sample, ohms) == result }
+    any sample in samples { reflection_at(pair.at(corner), sample, ohms) == result }
   }
 
   worst = worst_trial(pair, samples, ohms)
-  mismatch(pair.at(worst.corner), samples[worst.at], ohms)
+  reflection_at(pair.at(worst.corner), samples[worst.at], ohms)
 }
 
 spec fn is_stocked(element: Element, parts: [Part]) -> Bool {
@@ -152,20 +153,20 @@ pub spec fn uses_stock(pair: Pair, parts: [Part]) -> Bool {
 pub fn recommend(samples: [Sample], ohms: Quantity, parts: [Part]) -> Verdict {
   require not samples.is_empty()
 
-  spec bare = worst_mismatch(none, samples, ohms)
+  spec bare = worst_reflection(none, samples, ohms)
 
   claim (result is :total_reflection) == (bare >= 1.0 - rounding)
 
   // An offered pair is in stock, improves on the bare antenna, and is as good as any other.
   claim if result is :fit(pair) { uses_stock(pair, parts) }
   claim if result is :fit(pair) {
-    judged_mismatch(pair, samples, ohms) < bare - min_improvement
+    judged_reflection(pair, samples, ohms) < bare - min_improvement
   }
 
   claim if result is :fit(pair) {
     every other: Pair {
       if uses_stock(other, parts) {
-        judged_mismatch(other, samples, ohms) >= judged_mismatch(pair, samples, ohms)
+        judged_reflection(other, samples, ohms) >= judged_reflection(pair, samples, ohms)
       }
     }
   }
@@ -174,7 +175,7 @@ pub fn recommend(samples: [Sample], ohms: Quantity, parts: [Part]) -> Verdict {
   claim if result is :nothing_helps | :only_if_exact {
     every other: Pair {
       if uses_stock(other, parts) {
-        judged_mismatch(other, samples, ohms) >= bare - min_improvement
+        judged_reflection(other, samples, ohms) >= bare - min_improvement
       }
     }
   }
@@ -183,14 +184,14 @@ pub fn recommend(samples: [Sample], ohms: Quantity, parts: [Part]) -> Verdict {
   claim if result is :only_if_exact {
     any other: Pair {
       uses_stock(other, parts.map(part => part.marked()))
-        and judged_mismatch(other, samples, ohms) < bare - min_improvement
+        and judged_reflection(other, samples, ohms) < bare - min_improvement
     }
   }
 
   claim if result is :nothing_helps {
     every other: Pair {
       if uses_stock(other, parts.map(part => part.marked())) {
-        judged_mismatch(other, samples, ohms) >= bare - min_improvement
+        judged_reflection(other, samples, ohms) >= bare - min_improvement
       }
     }
   }
@@ -199,13 +200,13 @@ pub fn recommend(samples: [Sample], ohms: Quantity, parts: [Part]) -> Verdict {
   claim if result is :fit(pair) {
     every corner: Corner {
       every sample in samples {
-        mismatch(pair.at(corner), sample, ohms) < bare
-          and mismatch(pair.at(corner), sample, ohms) < 1.0
+        reflection_at(pair.at(corner), sample, ohms) < bare
+          and reflection_at(pair.at(corner), sample, ohms) < 1.0
       }
     }
   }
 
-  unmatched = worst_mismatch(none, samples, ohms)
+  unmatched = worst_reflection(none, samples, ohms)
   if is_total(unmatched) { return :total_reflection }
   limit = unmatched - min_improvement
   prove limit <= unmatched
@@ -247,13 +248,13 @@ spec fn is_best(
 ) -> Bool {
   require not samples.is_empty()
 
-  lowest = if best is some(pair) { judged_mismatch(pair, samples, ohms) } else { limit }
+  lowest = if best is some(pair) { judged_reflection(pair, samples, ohms) } else { limit }
   (if best is some(pair) {
     is_listed(pair.first, elements) and is_listed(pair.second, elements) and lowest < limit
   })
     and every first in elements {
       every second in elements {
-        judged_mismatch(Pair { first, second }, samples, ohms) >= lowest
+        judged_reflection(Pair { first, second }, samples, ohms) >= lowest
       }
     }
 }
@@ -293,7 +294,7 @@ fn best_pair(samples: [Sample], ohms: Quantity, elements: [Element], limit: F64)
       invariant if best is some(pair) {
         is_listed(pair.first, elements)
           and is_listed(pair.second, elements)
-          and to_beat == judged_mismatch(pair, samples, ohms)
+          and to_beat == judged_reflection(pair, samples, ohms)
           and to_beat < limit
       } else {
         to_beat == limit and best_rank == 0
@@ -301,26 +302,26 @@ fn best_pair(samples: [Sample], ohms: Quantity, elements: [Element], limit: F64)
 
       invariant every a in mixed[..row] {
         every b in mixed {
-          judged_mismatch(Pair { first: a, second: b }, samples, ohms) >= to_beat
+          judged_reflection(Pair { first: a, second: b }, samples, ohms) >= to_beat
         }
       }
 
       invariant every b in mixed[..column] {
-        judged_mismatch(Pair { first, second: b }, samples, ohms) >= to_beat
+        judged_reflection(Pair { first, second: b }, samples, ohms) >= to_beat
       }
 
-      if hardest.any(trial => trial.mismatch(first, second, samples, ohms) > to_beat) { continue }
+      if hardest.any(trial => trial.reflection(first, second, samples, ohms) > to_beat) { continue }
 
       // A pair that can at best tie is only worth trying if it's listed before the best so far.
       rank = order[row] * elements.size + order[column]
       is_earlier = rank < best_rank
-      can_only_tie = hardest.any(trial => trial.mismatch(first, second, samples, ohms) == to_beat)
+      can_only_tie = hardest.any(trial => trial.reflection(first, second, samples, ohms) == to_beat)
       if can_only_tie and not is_earlier { continue }
 
       pair = Pair { first, second }
       worst = worst_trial(pair, samples, ohms)
       hardest.push_unique(worst)
-      score = mismatch(pair.at(worst.corner), samples[worst.at], ohms)
+      score = reflection_at(pair.at(worst.corner), samples[worst.at], ohms)
       if score < to_beat or (score == to_beat and is_earlier) {
         best = pair
         best_rank = rank

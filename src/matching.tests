@@ -1,7 +1,5 @@
 import ./band { Band }
-import ./circuit_model {
-  Load, SomeLoad, SomePart, best_reflection, judged_reflection, with_value, worst_reflection,
-}
+import ./circuit_model { Load, SomeLoad, SomePart, with_value }
 import ./complex
 import ./fixtures { in_series }
 import ./network { Placement }
@@ -88,15 +86,16 @@ test "the verdict is that of trying every pair at every frequency in the model" 
   }
 
   elements = parts.flat_map(part => Placement.all.map(placement => Element { placement, part }))
-  lowest = best_reflection(loads, elements, reference)
+  lowest = circuit_model.best_reflection(loads, elements, reference)
   exact = stocked.flat_map(part => Placement.all.map(placement => part.placed(placement)))
-  lowest_if_exact = best_reflection(loads, exact, reference)
+  lowest_if_exact = circuit_model.best_reflection(loads, exact, reference)
   measured = sweep_of(loads + [Load { ..outside.load(), hertz: 3e9 }], reference)
   verdict = verdict_on(measured, Band { low: 1e6, high: 2e9 }, parts)
-  if worst_reflection(loads, [], reference) - lowest > 0.001 {
+  if circuit_model.worst_reflection(loads, [], reference) - lowest > 0.001 {
     expect verdict is :fit(pair)
-      and judged_reflection(loads, pair.first, pair.second, reference).is_near(lowest, 1e-9)
-  } else if worst_reflection(loads, [], reference) - lowest_if_exact > 0.001 {
+      and circuit_model.judged_reflection(loads, pair.first, pair.second, reference)
+        .is_near(lowest, 1e-9)
+  } else if circuit_model.worst_reflection(loads, [], reference) - lowest_if_exact > 0.001 {
     expect verdict == :only_if_exact
   } else {
     expect verdict == :nothing_helps
@@ -135,10 +134,11 @@ test "no values within the tolerances reflect more than the judged figure" (
   reference = 1.0 + F64(other_reference)
   first = Element { placement: each(Placement.all), part: parts.0.within(percents.0 % 100) }
   second = Element { placement: each(Placement.all), part: parts.1.within(percents.1 % 100) }
-  judged = judged_mismatch(Pair { first, second }, [antenna.load().sample(reference)], reference)
+  judged = judged_reflection(Pair { first, second }, [antenna.load().sample(reference)], reference)
   for near in across(first) {
     for far in across(second) {
-      expect worst_reflection([antenna.load()], [near, far], reference) <= judged + 1e-12
+      expect circuit_model.worst_reflection([antenna.load()], [near, far], reference)
+        <= judged + 1e-12
     }
   }
 }
@@ -172,12 +172,12 @@ test "a tie goes to the lowest frequency before the limits count, even if it's r
   })
 
   pair = in_series("70000mH ±10%, 30000mH ±10%")
-  judged = judged_mismatch(pair, samples, 50.0)
+  judged = judged_reflection(pair, samples, 50.0)
   var tied = List<(F64, Int, Int)>()
   for sample in samples {
     for first in Limit.all {
       for second in Limit.all {
-        if mismatch(pair.at(Corner { first, second }), sample, 50.0) == judged {
+        if reflection_at(pair.at(Corner { first, second }), sample, 50.0) == judged {
           tied.push((sample.hertz, Int(first), Int(second)))
         }
       }
@@ -194,7 +194,7 @@ fn first_best_pair(samples: [Sample], parts: [Part], limit: F64) -> Pair? {
   var best: Pair? = none, lowest = limit
   for first in elements {
     for second in elements {
-      judged = judged_mismatch(Pair { first, second }, samples, 50.0)
+      judged = judged_reflection(Pair { first, second }, samples, 50.0)
       if judged < lowest {
         best = Pair { first, second }
         lowest = judged
@@ -218,5 +218,5 @@ test "the search finds the same pair as trying each in turn, ties included" (
   rng.shuffle(edit parts)
   samples = antennas[..each(1, 2)].map(antenna => antenna.load().sample(50.0))
   offered = if recommend(samples, 50.0, parts) is :fit(pair) { pair } else { none }
-  expect offered == first_best_pair(samples, parts, worst_mismatch(none, samples, 50.0) - 0.001)
+  expect offered == first_best_pair(samples, parts, worst_reflection(none, samples, 50.0) - 0.001)
 }

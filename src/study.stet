@@ -108,23 +108,24 @@ pub data Worst { reflection: F64, hertz: Quantity }
 pub fn Study.worst(self, pair: Pair?) -> Worst {
   spec reference = @measured.reference_ohms
 
-  claim result.reflection == matching.worst_mismatch(pair, @in_band, reference)
+  claim result.reflection == matching.worst_reflection(pair, @in_band, reference)
 
   // Nothing that was measured in the band is worse, and the frequency that's named is this bad.
   claim every sample in @measured.samples {
     if @band.low <= sample.hertz <= @band.high {
-      matching.mismatch(pair, sample, reference) <= result.reflection
+      matching.reflection_at(pair, sample, reference) <= result.reflection
     }
   }
 
   claim @band.low <= result.hertz <= @band.high
   claim any sample in @measured.samples {
-    sample.hertz == result.hertz and matching.mismatch(pair, sample, reference) == result.reflection
+    sample.hertz == result.hertz
+      and matching.reflection_at(pair, sample, reference) == result.reflection
   }
 
   ohms = @measured.reference_ohms
   sample = @in_band[matching.find_worst(pair, @in_band, ohms)]
-  Worst { reflection: matching.mismatch(pair, sample, ohms), hertz: sample.hertz }
+  Worst { reflection: matching.reflection_at(pair, sample, ohms), hertz: sample.hertz }
 }
 
 // The worst reflection with each part at either limit, and the limits that give it.
@@ -134,14 +135,14 @@ pub fn Study.judged(self, pair: Pair) -> Judged {
   spec reference = @measured.reference_ohms
 
   // This is the figure that the search judges by.
-  claim result.worst.reflection == matching.judged_mismatch(pair, @in_band, reference)
+  claim result.worst.reflection == matching.judged_reflection(pair, @in_band, reference)
 
   // Nothing that was measured in the band is worse at any limits, and the frequency and the limits
   // that are named are this bad.
   claim every corner: Corner {
     every sample in @measured.samples {
       if @band.low <= sample.hertz <= @band.high {
-        matching.mismatch(pair.at(corner), sample, reference) <= result.worst.reflection
+        matching.reflection_at(pair.at(corner), sample, reference) <= result.worst.reflection
       }
     }
   }
