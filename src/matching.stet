@@ -87,16 +87,23 @@ inline fn Trial.reflection(
   reflection_at(exact, samples[@at], ohms)
 }
 
-// Returns the trial with the largest reflection. If the samples are in order, a tie goes to the
-// lowest frequency, and then to the first corner.
-pub fn worst_trial(pair: Pair, samples: [Sample], ohms: Quantity) -> Trial {
+// A pair's worst reflection with each part at either limit, and the trial that gives it.
+pub data Judgment { reflection: F64, trial: Trial }
+
+// If the samples are in order, a tie between trials goes to the lowest frequency, and then to the
+// first corner.
+pub fn judge(pair: Pair, samples: [Sample], ohms: Quantity) -> Judgment {
   require not samples.is_empty()
 
-  claim result.at < samples.size
+  claim result.trial.at < samples.size
+  claim identical(
+    result.reflection,
+    reflection_at(pair.at(result.trial.corner), samples[result.trial.at], ohms),
+  )
+
   claim every corner: Corner {
     every sample in samples {
-      reflection_at(pair.at(corner), sample, ohms)
-        <= reflection_at(pair.at(result.corner), samples[result.at], ohms)
+      reflection_at(pair.at(corner), sample, ohms) <= result.reflection
     }
   }
 
@@ -120,7 +127,7 @@ pub fn worst_trial(pair: Pair, samples: [Sample], ohms: Quantity) -> Trial {
     }
   }
 
-  worst
+  Judgment { reflection: largest, trial: worst }
 }
 
 // What a pair is judged by, which is its worst reflection with each part at either limit.
@@ -137,8 +144,7 @@ pub fn judged_reflection(pair: Pair, samples: [Sample], ohms: Quantity) -> F64 {
     any sample in samples { reflection_at(pair.at(corner), sample, ohms) == result }
   }
 
-  worst = worst_trial(pair, samples, ohms)
-  reflection_at(pair.at(worst.corner), samples[worst.at], ohms)
+  judge(pair, samples, ohms).reflection
 }
 
 spec fn is_stocked(element: Element, parts: [Part]) -> Bool {
@@ -259,19 +265,76 @@ spec fn is_best(
     }
 }
 
-// Returns the elements' positions, in the order to try them. Each pair that's the best so far is
-// tried across the whole band. In a sorted stock list there can be thousands of those, but in a
-// shuffled one there are few.
-fn search_order(elements: [Element]) -> List<Size> {
-  claim every at in result { at < elements.size }
-  claim every at in 0..elements.size { result.has(at) }
+// An element, and its position in the list that the search was given.
+data Candidate { element: Element, position: Size }
+
+// Returns the elements in the order to try them. Each pair that's the best so far is tried across
+// the whole band. In a sorted stock list there can be thousands of those, but in a shuffled one
+// there are few.
+fn search_order(elements: [Element]) -> List<Candidate> {
+  claim every candidate in result { is_listed(candidate.element, elements) }
+  claim every element in elements {
+    any candidate in result { identical(candidate.element, element) }
+  }
 
   var order: List<Size> = List.filled_by(elements.size, at => at), rng = random.new(0)
   rng.shuffle(edit order)
 
   // Elements that share a formula stay together, so that the processor can predict which is next.
   order.sort_by(at => (Int(elements[at].placement), Int(elements[at].part.kind)))
-  order
+  order.map(position => Candidate { element: elements[position], position })
+}
+
+fn pair_of(first: Candidate, second: Candidate) -> Pair {
+  Pair { first: first.element, second: second.element }
+}
+
+// The best pair so far, and the positions of its two elements.
+data Leader { pair: Pair, positions: (Size, Size) }
+
+data Search {
+  to_beat: F64,  // The leader's judged figure, or the limit until there's a leader.
+  leader: Leader? = none,
+  hardest: List<Trial> = [],  // The worst trial of each pair that's been judged in full.
+}
+
+// A tie with the leader goes to the pair that's listed earlier. A tie with the limit never wins.
+fn Search.would_lead(self, first: Candidate, second: Candidate, reflection: F64) -> Bool {
+  if reflection > @to_beat { return false }  // This is first for speed, as nearly every pair loses.
+  if reflection < @to_beat { return true }
+  @leader is some(leader) and (first.position, second.position) < leader.positions
+}
+
+// A pair's judged figure is at least its reflection in any one trial. So the few hardest trials
+// rule out nearly every pair, which then needn't be tried across the whole band.
+fn Search.rules_out(
+  self,
+  first: Candidate,
+  second: Candidate,
+  samples: [Sample],
+  ohms: Quantity,
+) -> Bool {
+  @hardest.any(trial => {
+    not @would_lead(first, second, trial.reflection(first.element, second.element, samples, ohms))
+  })
+}
+
+fn Search.judge_in_full(
+  edit self,
+  first: Candidate,
+  second: Candidate,
+  samples: [Sample],
+  ohms: Quantity,
+) {
+  require not samples.is_empty()
+
+  pair = pair_of(first, second)
+  Judgment { reflection, trial } = judge(pair, samples, ohms)
+  @hardest.push_unique(trial)
+  if @would_lead(first, second, reflection) {
+    @to_beat = reflection
+    @leader = Leader { pair, positions: (first.position, second.position) }
+  }
 }
 
 // Returns the pair whose judged figure is lowest, if that's below `limit`. A tie goes to the
@@ -281,54 +344,34 @@ fn best_pair(samples: [Sample], ohms: Quantity, elements: [Element], limit: F64)
 
   claim is_best(result, samples, ohms, elements, limit)
 
-  order = search_order(elements)
-  mixed = order.map(at => elements[at])
-  prove every element in mixed { is_listed(element, elements) }
-  prove every element in elements { is_listed(element, mixed) }
-
-  // The few trials that were the worst for earlier pairs rule out nearly every later pair, which
-  // then needn't be tried across the whole band.
-  var best: Pair? = none, best_rank = 0, to_beat = limit, hardest = List<Trial>()
-  for row, first in mixed {
-    for column, second in mixed {
-      invariant if best is some(pair) {
+  candidates = search_order(elements)
+  var search = Search { to_beat: limit }
+  for row, first in candidates {
+    for column, second in candidates {
+      invariant if search.leader is some(Leader { pair, .. }) {
         is_listed(pair.first, elements)
           and is_listed(pair.second, elements)
-          and to_beat == judged_reflection(pair, samples, ohms)
-          and to_beat < limit
+          and search.to_beat == judged_reflection(pair, samples, ohms)
+          and search.to_beat < limit
       } else {
-        to_beat == limit and best_rank == 0
+        search.to_beat == limit
       }
 
-      invariant every a in mixed[..row] {
-        every b in mixed {
-          judged_reflection(Pair { first: a, second: b }, samples, ohms) >= to_beat
+      invariant every a in candidates[..row] {
+        every b in candidates {
+          judged_reflection(pair_of(a, b), samples, ohms) >= search.to_beat
         }
       }
 
-      invariant every b in mixed[..column] {
-        judged_reflection(Pair { first, second: b }, samples, ohms) >= to_beat
+      invariant every b in candidates[..column] {
+        judged_reflection(pair_of(first, b), samples, ohms) >= search.to_beat
       }
 
-      if hardest.any(trial => trial.reflection(first, second, samples, ohms) > to_beat) { continue }
-
-      // A pair that can at best tie is only worth trying if it's listed before the best so far.
-      rank = order[row] * elements.size + order[column]
-      is_earlier = rank < best_rank
-      can_only_tie = hardest.any(trial => trial.reflection(first, second, samples, ohms) == to_beat)
-      if can_only_tie and not is_earlier { continue }
-
-      pair = Pair { first, second }
-      worst = worst_trial(pair, samples, ohms)
-      hardest.push_unique(worst)
-      score = reflection_at(pair.at(worst.corner), samples[worst.at], ohms)
-      if score < to_beat or (score == to_beat and is_earlier) {
-        best = pair
-        best_rank = rank
-        to_beat = score
+      if not search.rules_out(first, second, samples, ohms) {
+        search.judge_in_full(first, second, samples, ohms)
       }
     }
   }
 
-  best
+  search.leader?.pair
 }

@@ -158,7 +158,7 @@ test "a tie between limits goes to low, and one between frequencies to the lowes
     ("1e20mF ±5%, 1nH ±5%", Limit.low, Limit.high, 1),
   )
 
-  expect worst_trial(in_series(stock_list), samples, 50.0)
+  expect judge(in_series(stock_list), samples, 50.0).trial
     == Trial { corner: Corner { first, second }, at }
 }
 
@@ -184,7 +184,7 @@ test "a tie goes to the lowest frequency before the limits count, even if it's r
     }
   }
 
-  Trial { corner, at } = worst_trial(pair, samples, 50.0)
+  Trial { corner, at } = judge(pair, samples, 50.0).trial
   expect tied.min() == (F64(samples[at].hertz), Int(corner.first), Int(corner.second))
 }
 

@@ -149,7 +149,7 @@ pub fn Study.judged(self, pair: Pair) -> Judged {
 
   claim identical(result.worst, @worst(pair.at(result.corner)))
 
-  corner = matching.worst_trial(pair, @in_band, @measured.reference_ohms).corner
+  corner = matching.judge(pair, @in_band, @measured.reference_ohms).trial.corner
   Judged { worst: @worst(pair.at(corner)), corner }
 }
 
