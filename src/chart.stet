@@ -11,6 +11,7 @@ import ./sweep_picture
 const style: Html = embed "style.html"
 
 // This is apart from the rest, so that a chart of exact parts has nothing of tolerances in it.
+// One style sheet would look the same, but would change that SVG's bytes.
 const limits_style: Html = embed "limits_style.html"
 
 // Returns the text of an SVG file.

@@ -41,44 +41,58 @@ fn Column.add_warning(edit self, warning: Str) {
   @bottom += warning_gap
 }
 
-// One column of the table of figures, which is blank if there's no `worst`.
-data Figures { class: Text, heading: Text, right: Int, worst: Worst? }
+// One column of the table of figures, which is blank if there's no `worst`. Its empty cells are
+// still written, to keep the SVG's bytes.
+data Figures { class: Text, heading: Text, worst: Worst? }
 
 fn figures_of(found: Study) -> List<Figures> {
-  (bare, matched) = (found.worst(none), found.pair().map(pair => found.worst(pair)))
-  pair = found.inexact_pair() else return [
-    Figures { class: "bare", heading: "Bare", right: 215, worst: bare },
-    Figures { class: "matched", heading: "Matched", right: 320, worst: matched },
+  matched = found.pair().map(pair => found.worst(pair))
+  var columns: List<Figures> = [
+    Figures { class: "bare", heading: "Bare", worst: found.worst(none) },
+    Figures { class: "matched", heading: "Matched", worst: matched },
   ]
 
-  [
-    Figures { class: "bare", heading: "Bare", right: 164, worst: bare },
-    Figures { class: "matched", heading: "Matched", right: 246, worst: matched },
-    Figures { class: "limits", heading: "Limits", right: 320, worst: found.judged(pair).worst },
-  ]
+  if found.inexact_pair() is some(pair) {
+    columns.push(Figures { class: "limits", heading: "Limits", worst: found.judged(pair).worst })
+  }
+
+  columns
 }
 
-fn Column.add_row(
-  edit self,
-  class: Str,
-  label: Str,
-  columns: [Figures],
-  cell: fn(Str, Worst) -> Text,
-) {
-  cells: List<Html> = columns.map(column => {
-    text = column.worst.map(worst => cell(column.heading, worst)) else ""
-    "\n<text class=\"{class} cell {column.class}\" x=\"{column.right}\" y=\"15\">{text}</text>"
+const table_width = 320
+
+// Cells are aligned on their right edges. No one spacing gives both of these sets, so they're
+// listed to keep the SVG's bytes.
+const edges_of_two_columns: List<Int> = [215, table_width]
+const edges_of_three_columns: List<Int> = [164, 246, table_width]
+
+fn Column.add_row(edit self, class: Str, label: Str, columns: [Figures], texts: [Text]) {
+  require texts.size == columns.size
+
+  edges = if columns.size == 2 { edges_of_two_columns } else { edges_of_three_columns }
+  cells: List<Html> = List.filled_by(columns.size, at => {
+    "\n<text class=\"{class} cell {columns[at].class}\" x=\"{edges[at]}\" y=\"15\">{texts[at]}</text>"
   })
 
   @add(line_height + 5, "<text class=\"{class}\" y=\"15\">{label}</text>{cells}")
 }
 
-fn Column.add_figures(edit self, columns: [Figures]) {
-  @add_row("strong", "Worst in band", columns, (heading, _) => heading)
-  @add(6, "<path class='major' d='M0,-2 h320'/>")
-  @add_row("plain", "Reflection", columns, (_, worst) => wording.reflection(worst))
-  @add_row("plain", "SWR", columns, (_, worst) => wording.swr(worst))
-  @add_row("plain", "Return loss", columns, (_, worst) => wording.return_loss(worst))
+fn Column.add_headings(edit self, columns: [Figures]) {
+  headings: List<Text> =
+    columns.map(column => if column.worst is none { "" } else { column.heading })
+  @add_row("strong", "Worst in band", columns, headings)
+  @add(6, "<path class='major' d='M0,-2 h{table_width}'/>")
+}
+
+fn Column.add_figure(edit self, label: Str, columns: [Figures], spell: fn(Worst) -> Text) {
+  @add_row("plain", label, columns, columns.map(column => column.worst.map(spell) else ""))
+}
+
+fn Column.add_table(edit self, columns: [Figures]) {
+  @add_headings(columns)
+  @add_figure("Reflection", columns, wording.reflection)
+  @add_figure("SWR", columns, wording.swr)
+  @add_figure("Return loss", columns, wording.return_loss)
 }
 
 fn Column.add_key_entry(edit self, class: Str, swatch: Html, meaning: Str) {
@@ -133,7 +147,7 @@ pub fn draw(found: Study) -> (List<Html>, Int) {
   column.add_paragraph("strong", wording.advice(found))
   column.add_gap()
   if found.pair() is some(pair) { column.add(schematic.height(pair), schematic.draw(pair)) }
-  column.add_figures(figures_of(found))
+  column.add_table(figures_of(found))
   column.add_gap()
   column.add_key(found)
   column.add_gap()

@@ -4,14 +4,17 @@ import ./arc_picture { badge }
 import ./network { Element, Pair }
 import ./stock { Kind, Part }
 
-const label_line_height = 17
-
-// Tolerances go on a line of their own, below the values.
-fn tolerance_room(pair: Pair) -> Int {
-  if pair.is_exact() { 0 } else { label_line_height }
+// If either part has a tolerance, both values move up to make room for a line below them.
+table Labels      | tolerance_room: Int {
+  values_only     | 0
+  with_tolerances | 17
 }
 
-pub fn height(pair: Pair) -> Int { 165 + tolerance_room(pair) }
+fn labels_for(pair: Pair) -> Labels {
+  if pair.is_exact() { :values_only } else { :with_tolerances }
+}
+
+pub fn height(pair: Pair) -> Int { 165 + labels_for(pair).tolerance_room }
 
 // The parts are centered on these, along a wire at y = 60.
 const first_x = 110
@@ -27,26 +30,33 @@ table symbol(kind: Kind) -> Str {
 const label_characters = 9
 const label_font_size = 15.0
 
+// The baseline of a label's lowest line, from the wire.
+const label_y = -22
+
 // A longer line is set smaller, so that it can't reach the other part's or the antenna.
 fn fitted_line(text: Str, y: Int) -> Html {
   size = label_font_size * F64(label_characters) / F64(max(text.char_count(), label_characters))
   "<text class='value' y='{y}' style='font-size: {size.round_to(2)}px'>{text}</text>"
 }
 
-fn label(part: Part, room: Int) -> Html {
-  if room == 0 and part.value_text().char_count() <= label_characters {
-    return "<text class=\"value\" y=\"-22\">{part.value_text()}</text>"
+fn value_line(value: Str, labels: Labels) -> Html {
+  y = label_y - labels.tolerance_room
+
+  // A fitted line would look the same here. This form only stays to keep the SVG's bytes.
+  if labels is :values_only and value.char_count() <= label_characters {
+    return "<text class=\"value\" y=\"{y}\">{value}</text>"
   }
 
-  value = fitted_line(part.value_text(), -22 - room)
-  if part.tolerance is some(tolerance) {
-    "{value}\n{fitted_line(tolerance.label, -22)}"
-  } else {
-    value
-  }
+  fitted_line(value, y)
 }
 
-fn draw_element(number: Int, element: Element, x: Int, room: Int) -> Html {
+fn label(part: Part, labels: Labels) -> Html {
+  value = value_line(part.value_text(), labels)
+  tolerance = part.tolerance else return value
+  "{value}\n{fitted_line(tolerance.label, label_y)}"
+}
+
+fn draw_element(number: Int, element: Element, x: Int, labels: Labels) -> Html {
   outline = symbol(element.part.kind)
   body: Html = match element.placement {
     :series => "<path class='symbol' d='{outline}'/>"
@@ -60,23 +70,25 @@ fn draw_element(number: Int, element: Element, x: Int, room: Int) -> Html {
   """
     <g class="part{number}" transform="translate({x},60)">
     {body}
-    {badge(number, "0", "{-51 - room}")}
-    {label(element.part, room)}
+    {badge(number, "0", "{-51 - labels.tolerance_room}")}
+    {label(element.part, labels)}
     </g>
     """
 }
 
 pub fn draw(pair: Pair) -> Html {
-  room = tolerance_room(pair)
+  labels = labels_for(pair)
   circuit: Html = """
     <path class="wire" d="M24,20 V60 H{first_x - 28} M10,20 h28 l-14,20 z"/>
     <path class="wire" d="M{first_x + 28},60 H{second_x - 28} M{second_x + 28},60 H296"/>
     <circle class="port" cx="301" cy="60" r="5"/>
     <text class="caption" x="24" y="82">antenna</text>
     <text class="caption" x="301" y="82">radio</text>
-    {draw_element(1, pair.first, first_x, room)}
-    {draw_element(2, pair.second, second_x, room)}
+    {draw_element(1, pair.first, first_x, labels)}
+    {draw_element(2, pair.second, second_x, labels)}
     """
 
-  if room == 0 { circuit } else { "<g transform='translate(0,{room})'>{circuit}</g>" }
+  // A group that moved the circuit by 0 would look the same. It's left out to keep the SVG's bytes.
+  if labels is :values_only { return circuit }
+  "<g transform='translate(0,{labels.tolerance_room})'>{circuit}</g>"
 }
