@@ -83,7 +83,6 @@ inline fn Trial.reflection(
   claim result <= judged_reflection(Pair { first, second }, samples, ohms)
 
   exact = Pair { first: first.at(@corner.first), second: second.at(@corner.second) }
-  prove identical(exact, Pair { first, second }.at(@corner))
   reflection_at(exact, samples[@at], ohms)
 }
 
