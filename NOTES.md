@@ -45,7 +45,7 @@ These are the ones that neither SPEC.md nor README.md gives.
 
 ### Warnings and the span
 - The warnings come in this order: a band past the sweep, a reflection above 1, a thinly measured band or else a gap, and measurements at 0 Hz. Each comes once, whether or not a pair is offered.
-- A band that reaches past the sweep is judged on what was measured.
+- A band that reaches past the sweep is judged on what was measured. Its warning names that stretch, a gap's names the gap, and each of the others gives a count.
 - A thinly measured band's warning counts a repeated frequency once. A gap's compares lengths exactly, in decimal, and a tie goes to the lowest gap. The whole file decides the gaps, whatever the span, but a measurement at 0 Hz starts none.
 - A span that cuts into the band, misses it or holds no measurements gets no refusal or warning. Neither the band's measurements nor those at 0 Hz count as left out.
 

@@ -100,9 +100,9 @@ the sweep. A span may reach past the sweep, with no warning.
 `stet prove` shows that these hold in every run that succeeds. They take the input as it was read,
 and the reflections as the program computes them.
 - An offered pair is from the stock list. Its judged figure covers exactly the measurements in the
-  band, and beats the bare antenna by more than 0.001. No other pair's is lower.
-- If any pair would beat the bare antenna by that much, one is offered, unless the antenna reflects
-  all its power somewhere in the band. A span plays no part in the choice.
+  band, and beats the bare antenna by more than 0.001. No other stocked pair's is lower.
+- If any stocked pair would beat the bare antenna by that much, one is offered, unless the antenna
+  reflects all its power somewhere in the band. A span plays no part in the choice.
 - The report names that pair in order, or says that there's none. `Bare:`, `Matched:` and `Limits:`
   each give the right reflection to three places, and say where it occurs.
 - `Span:` appears exactly when measurements were left out, and has their count.
@@ -112,7 +112,8 @@ and the reflections as the program computes them.
   first checked to be neither input.
 
 ## What's only tested
-`stet test --scripts` checks the rest, much of it against a separate model of the circuit.
+`stet test --scripts` checks the rest, much of it against a separate model of the circuit. The tests
+that run the whole command are in src/main.tests and, by subject, in src/runs.
 - **The input.** The tests cover reading the files and the options, rounding frequencies, working
   out each part's limits, and that good input makes a run succeed.
 - **The physics.** They cover the formulas, and that no values between the limits reflect more than
@@ -120,7 +121,8 @@ and the reflections as the program computes them.
 - **The rest of the report.** They cover the `Band:` line, the SWR, the return loss, the reason for
   offering no pair, ties, the lengths of gaps, the other warnings, that no warning comes without
   cause, and how values and frequencies are spelled.
-- **The whole picture.** They read back its sweeps, arcs, limits, grid, circuit and panel.
+- **The whole picture.** They read back the SVG that's written, with its sweeps, arcs, limits, grid,
+  circuit and panel.
 - **What changes nothing.** They try tolerances of zero, a span that leaves nothing out, a frequency's
   digits past the twelfth, and measurements at 0 Hz, which only add their warning.
 - **Size.** They run 100,001 measurements with 1,000 parts, which takes under a second. The search
